@@ -1,0 +1,102 @@
+// A stripe design, and the ways in which it can be laid out as threads.
+
+// No hand loom comes near this. It keeps the search for a layout within memory.
+pub const max_count = 100_000
+
+pub type Count = Int where 1 <= it <= max_count
+
+// A yarn's position in the design's list of yarns.
+pub type Color = Size
+
+// How many threads a stripe may have, or how many times a band may repeat.
+pub data Span { least: Count, most: Count } where least <= most
+
+// What the designer asks for. A longer row of bands is a tree of pairs.
+pub type Band =
+  | nothing
+  | stripe(color: Color, threads: Span)
+  | pair(left: Band, right: Band)
+  | repeat(times: Span, body: Band)
+  | mirror(side: Band, center: Band)  // the side, the center, and then the side backward
+
+// A band with all of its counts chosen. Its parts are shared, since a search holds many layouts
+// that differ only a little.
+pub type Layout =
+  | nothing
+  | stripe(color: Color, threads: Count)
+  | pair(left: Frozen<Layout>, right: Frozen<Layout>)
+  | repeat(times: Count, body: Frozen<Layout>)
+  | mirror(side: Frozen<Layout>, center: Frozen<Layout>)
+
+// Whether the layout has the band's shape and colors, with every count inside its span.
+pub spec fn follows(layout: Layout, band: Band) -> Bool {
+  match band {
+    :nothing => layout is :nothing
+    :stripe(color, span) =>
+      layout is :stripe(used, threads) and used == color and span.least <= threads <= span.most
+    :pair(left, right) => layout is :pair(a, b) and follows(a, left) and follows(b, right)
+    :repeat(span, body) =>
+      layout is :repeat(times, a) and span.least <= times <= span.most and follows(a, body)
+    :mirror(side, center) => layout is :mirror(a, b) and follows(a, side) and follows(b, center)
+  }
+}
+
+// What a layout's stripes add up to.
+pub spec fn thread_count(layout: Layout) -> Int {
+  claim result >= 0
+
+  match layout {
+    :nothing => 0
+    :stripe(_, threads) => threads
+    :pair(left, right) => thread_count(left) + thread_count(right)
+    :repeat(times, body) => times * thread_count(body)
+    :mirror(side, center) => 2 * thread_count(side) + thread_count(center)
+  }
+}
+
+pub spec fn repeated(threads: [Color], times: Int) -> [Color] {
+  claim result.size == max(times, 0) * threads.size
+
+  if times <= 0 { [] } else { repeated(threads, times - 1) + threads }
+}
+
+// The color of each thread, from the left edge to the right.
+pub spec fn threads_of(layout: Layout) -> [Color] {
+  claim result.size == thread_count(layout)
+
+  match layout {
+    :nothing => []
+    :stripe(color, threads) => repeated([color], threads)
+    :pair(left, right) => threads_of(left) + threads_of(right)
+    :repeat(times, body) => repeated(threads_of(body), times)
+    :mirror(side, center) => threads_of(side) + threads_of(center) + threads_of(side).reversed()
+  }
+}
+
+fn repeat_threads(threads: [Color], times: Count) -> List<Color> {
+  claim result == repeated(threads, times)
+
+  var all = List<Color>()
+  for done in 0..times {
+    invariant all == repeated(threads, done)
+
+    all.extend(threads)
+  }
+
+  all
+}
+
+pub fn expand(layout: Layout) -> List<Color> {
+  claim result == threads_of(layout)
+
+  match layout {
+    :nothing => []
+    :stripe(color, threads) => repeat_threads([color], threads)
+    :pair(left, right) => expand(left) + expand(right)
+    :repeat(times, body) => repeat_threads(expand(body), times)
+    :mirror(side, center) => {
+      half = expand(side)
+      half + expand(center) + half.reversed()
+    }
+  }
+}
