@@ -1,4 +1,5 @@
 // A stripe design, and the ways in which it can be laid out as threads.
+part proofs/bands
 
 // No hand loom comes near this. It keeps the search for a layout within memory.
 pub const max_count = 100_000
@@ -98,5 +99,48 @@ pub fn expand(layout: Layout) -> List<Color> {
       half = expand(side)
       half + expand(center) + half.reversed()
     }
+  }
+}
+
+// Whether nothing in the band can stretch.
+pub fn is_fixed(band: Band) -> Bool {
+  match band {
+    :nothing => true
+    :stripe(_, span) => span.least == span.most
+    :repeat(span, body) => span.least == span.most and is_fixed(body)
+    :pair(a, b) | :mirror(a, b) => is_fixed(a) and is_fixed(b)
+  }
+}
+
+// Whether the band's shape makes it read the same from both edges, however it's stretched.
+pub fn is_mirrored(band: Band) -> Bool {
+  match band {
+    :nothing | :stripe(_, _) => true
+    :pair(_, _) => false
+    :repeat(_, body) => is_mirrored(body)
+    :mirror(_, center) => is_mirrored(center)
+  }
+}
+
+pub proof fn fixed_bands_never_change(band: Band, one: Layout, other: Layout) {
+  require is_fixed(band), follows(one, band), follows(other, band)
+  claim threads_of(one) == threads_of(other)
+}
+
+pub proof fn mirrored_bands_read_the_same_from_both_edges(band: Band, layout: Layout) {
+  require is_mirrored(band), follows(layout, band)
+  claim threads_of(layout).reversed() == threads_of(layout)
+
+  if layout is :stripe(color, threads) { repeating_keeps_symmetry([color], threads) }
+  if band is :repeat(_, inner) and layout is :repeat(times, body) {
+    mirrored_bands_read_the_same_from_both_edges(inner, body)
+    repeating_keeps_symmetry(threads_of(body), times)
+  }
+
+  if band is :mirror(_, inner) and layout is :mirror(side, center) {
+    mirrored_bands_read_the_same_from_both_edges(inner, center)
+    reversed_join(threads_of(side) + threads_of(center), threads_of(side).reversed())
+    reversed_join(threads_of(side), threads_of(center))
+    reversed_twice(threads_of(side))
   }
 }
