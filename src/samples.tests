@@ -1,0 +1,59 @@
+// Small generated bands, and a slow model of what they can make, for several modules' tests.
+import ./bands { Band, Color, Span }
+
+pub type Few = Int where 0 <= it <= 2
+pub data SmallSpan { from: Few, extra: Few }
+
+// Each step wraps the band that has been built so far.
+pub type Step =
+  | stripe_before(Few, SmallSpan)
+  | repeat_after(Few, SmallSpan)
+  | repeat(SmallSpan)
+  | mirror
+  | mirror_around(Few, SmallSpan)
+  | border(Few, SmallSpan)
+
+pub type Recipe = List<Step> where it.size <= 4
+
+fn SmallSpan.span(self) -> Span { Span { least: @from + 1, most: @from + 1 + @extra } }
+
+pub fn band_from(recipe: Recipe) -> Band {
+  var band = Band.stripe(0, Span { least: 1, most: 2 })
+  for step in recipe {
+    band = match step {
+      :stripe_before(color, small) => :pair(:stripe(color, small.span()), band)
+      :repeat_after(color, small) =>
+        :pair(band, :repeat(small.span(), :stripe(color, Span { least: 5, most: 5 })))
+      :repeat(small) => :repeat(small.span(), band)
+      :mirror => :mirror(band, :nothing)
+      :mirror_around(color, small) => :mirror(band, :stripe(color, small.span()))
+      :border(color, small) => :mirror(:stripe(color, small.span()), band)
+    }
+  }
+
+  band
+}
+
+// Lists every row of threads that the band allows, by trying each count in each span.
+pub fn all_warps(band: Band) -> List<List<Color>> {
+  var warps = List<List<Color>>()
+  match band {
+    :nothing => warps.push([])
+    :stripe(color, span) => for count in span.least..=span.most {
+      warps.push(List.filled(count, color))
+    }
+    :pair(left, right) => for a in all_warps(left) {
+      for b in all_warps(right) { warps.push(a + b) }
+    }
+    :repeat(span, body) => for once in all_warps(body) {
+      for times in span.least..=span.most {
+        warps.push(List.filled_by(times * once.size, at => once[at % once.size]))
+      }
+    }
+    :mirror(side, center) => for a in all_warps(side) {
+      for b in all_warps(center) { warps.push(a + b + a.reversed()) }
+    }
+  }
+
+  warps
+}

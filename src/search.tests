@@ -1,0 +1,44 @@
+import ./samples
+
+fn stripe(color: Color, least: Count, most: Count) -> Band { :stripe(color, Span { least, most }) }
+
+// Returns the size of each run of one color, in the layout that has this many threads.
+fn stripe_sizes(band: Band, threads: Count) -> List<Int> {
+  choice = layouts(band, threads, threads)[threads] else panic("the band can make that many")
+  bands.expand(choice.layout).chunks_by(color => color).map(run => Int(run.size))
+}
+
+type SmallLimit = Int where 1 <= it <= 150
+
+test "finds just the thread counts that trying everything finds" (
+  recipe: samples.Recipe,
+  wanted: u8,
+  limit: SmallLimit,
+) {
+  band = samples.band_from(recipe)
+  warps = samples.all_warps(band).filter(warp => warp.size <= limit)
+  choices = layouts(band, wanted, limit)
+  for warp in warps { expect choices[warp.size] is not none }
+  for threads, entry in choices {
+    choice = entry else continue
+    warp = bands.expand(choice.layout)
+    expect warp.size == threads and warps.has(warp)
+  }
+}
+
+test "stripes share the stretch in proportion to their ranges" {
+  band = Band.pair(stripe(0, 10, 30), :pair(stripe(1, 4, 4), stripe(2, 20, 80)))
+  expect stripe_sizes(band, 34) == [10, 4, 20]
+  expect stripe_sizes(band, 74) == [20, 4, 50]
+  expect stripe_sizes(band, 114) == [30, 4, 80]
+}
+
+test "a mirror's sides and center stretch alike" {
+  expect stripe_sizes(:mirror(stripe(0, 1, 21), stripe(1, 1, 21)), 33) == [11, 11, 11]
+}
+
+test "a repeat grows in number and in width together" {
+  // 36 threads could also be 4 repeats of 9, or 9 of 4.
+  band = Band.repeat(Span { least: 2, most: 10 }, :pair(stripe(0, 1, 9), stripe(1, 1, 1)))
+  expect stripe_sizes(band, 36) == [5, 1, 5, 1, 5, 1, 5, 1, 5, 1, 5, 1]
+}
