@@ -1,5 +1,6 @@
 // Small generated bands, and a slow model of what they can make, for several modules' tests.
 import ./bands { Band, Color, Span }
+import ./design { Density, Job, Length, Piece, Weaver }
 
 pub type Few = Int where 0 <= it <= 2
 pub data SmallSpan { from: Few, extra: Few }
@@ -56,4 +57,13 @@ pub fn all_warps(band: Band) -> List<List<Color>> {
   }
 
   warps
+}
+
+// One scarf whose threads are 200 cm long.
+pub fn job(width: Length, tolerance: Length = 0, density: Density = 10, loom: Length = 50) -> Job {
+  Job {
+    piece: Piece { name: "scarf", width, tolerance, length: 150, takeup: 10 },
+    weaver: Weaver { name: "Ana", density, loom, waste: 35, checkpoint: 10 },
+    copies: 1,
+  }
 }

@@ -1,0 +1,125 @@
+// Fits a design to a piece's width at a weaver's density, or refuses it.
+import ./bands { Band, Color, Layout, follows, thread_count, threads_of }
+import ./design { Job, Weaver }
+import ./search
+
+pub data Warp { job: Job, threads: List<Color> }
+
+// Holds the nearest thread counts that do work, on each side of the width that was asked for.
+pub data Refusal { job: Job, narrower: Size?, wider: Size? }
+
+pub type Fit = fits(Warp) | refused(Refusal)
+
+// Whether the design allows this layout, and the weaver's loom holds it.
+pub spec fn is_workable(layout: Layout, band: Band, weaver: Weaver) -> Bool {
+  follows(layout, band)
+    and thread_count(layout) * 10_000 <= weaver.loom.units * weaver.density.units
+}
+
+pub spec fn can_wind(threads: Int, band: Band, weaver: Weaver) -> Bool {
+  any layout: Layout {
+    is_workable(layout, band, weaver) and thread_count(layout) == threads
+  }
+}
+
+// How far a thread count is above the piece's exact width, in ten-thousandths of a thread.
+pub spec fn excess(threads: Int, job: Job) -> Int {
+  threads * 10_000 - job.piece.width.units * job.weaver.density.units
+}
+
+pub fn is_within_tolerance(threads: Size, job: Job) -> Bool {
+  require threads <= bands.max_count
+
+  // Rounding the width gives at most half a hundredth of a centimeter more, and never takes any
+  // away.
+  spec density = job.weaver.density.units
+  claim if excess(threads, job).abs() <= job.piece.tolerance.units * density { result }
+  claim if result {
+    2 * excess(threads, job).abs() <= (2 * job.piece.tolerance.units + 1) * density
+  }
+
+  (job.weaver.width_of(threads) - job.piece.width).abs() <= job.piece.tolerance
+}
+
+pub fn fit(band: Band, job: Job) -> Fit {
+  claim if result is :fits(warp) {
+    warp.job == job and is_within_tolerance(warp.threads.size, job) and any layout: Layout {
+      is_workable(layout, band, job.weaver) and warp.threads == threads_of(layout)
+    }
+  }
+
+  claim if result is :fits(warp) and bands.is_mirrored(band) {
+    warp.threads.reversed() == warp.threads
+  }
+
+  // A width is refused only if nothing workable is within its tolerance.
+  claim if result is :refused(_) {
+    every layout: Layout {
+      if is_workable(layout, band, job.weaver) {
+        excess(thread_count(layout), job).abs()
+          > job.piece.tolerance.units * job.weaver.density.units
+      }
+    }
+  }
+
+  // What's offered instead is workable, and nothing workable is nearer.
+  claim if result is :refused(refusal) and refusal.narrower is some(threads) {
+    can_wind(threads, band, job.weaver) and excess(threads, job) < 0
+  }
+
+  claim if result is :refused(refusal) and refusal.wider is some(threads) {
+    can_wind(threads, band, job.weaver) and excess(threads, job) > 0
+  }
+
+  claim if result is :refused(refusal) {
+    every layout: Layout {
+      if is_workable(layout, band, job.weaver) {
+        (refusal.narrower is some(below) and thread_count(layout) <= below)
+          or (refusal.wider is some(above) and thread_count(layout) >= above)
+      }
+    }
+  }
+
+  wanted = design.threads_within(job.piece.width, job.weaver.density)
+  choices = search.layouts(band, wanted, job.weaver.capacity())
+  (narrower, wider) = neighbors(choices, wanted)
+  threads = better_of(narrower, wider, job) else return :refused(Refusal { job, narrower, wider })
+  choice = choices[threads] else panic("each neighbor has a layout")
+  proof if bands.is_mirrored(band) {
+    bands.mirrored_bands_read_the_same_from_both_edges(band, choice.layout)
+  }
+
+  :fits(Warp { job, threads: bands.expand(choice.layout) })
+}
+
+// Returns the last thread count with a layout up to `wanted`, and the first one after it.
+fn neighbors(choices: [search.Choice?], wanted: Size) -> (Size?, Size?) {
+  claim if result.0 is some(below) { below <= wanted and search.has_choice(choices, below) }
+  claim if result.1 is some(above) { above > wanted and search.has_choice(choices, above) }
+  claim every threads in 0..choices.size {
+    if search.has_choice(choices, threads) {
+      (result.0 is some(below) and threads <= below)
+        or (result.1 is some(above) and threads >= above)
+    }
+  }
+
+  split = min(wanted + 1, choices.size)
+  below = choices[..split].find_last_where(entry => entry is not none)
+  offset = choices[split..].find_where(entry => entry is not none) else return (below, none)
+  (below, split + offset)
+}
+
+// Returns the nearer of the counts that are within the tolerance. A tie goes to the narrower, which
+// takes less yarn.
+fn better_of(narrower: Size?, wider: Size?, job: Job) -> Size? {
+  below = if narrower is some(threads) and is_within_tolerance(threads, job) {
+    narrower
+  } else {
+    none
+  }
+
+  above = if wider is some(threads) and is_within_tolerance(threads, job) { wider } else { none }
+  (some(low), some(high)) = (below, above) else return below else above
+  exact = job.piece.width.units * job.weaver.density.units
+  if exact - low * 10_000 <= high * 10_000 - exact { low } else { high }
+}
