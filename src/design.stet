@@ -47,6 +47,8 @@ pub fn Weaver.width_of(self, threads: Size) -> Cm {
   Cm.units((threads * 20_000 + @density.units) / (2 * @density.units))
 }
 
+pub fn Job.label(self) -> Text { "{@piece.name} by {@weaver.name}" }
+
 // Returns the length to wind each thread, rounded up to whole centimeters.
 pub fn Job.thread_cm(self) -> Size {
   spec needed = @piece.length.units * (100 + @piece.takeup) + @weaver.waste.units * 100

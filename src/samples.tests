@@ -67,3 +67,16 @@ pub fn job(width: Length, tolerance: Length = 0, density: Density = 10, loom: Le
     copies: 1,
   }
 }
+
+// The bands make an odd number of threads, from 11 to 27.
+pub const design_text = """
+  design "Little belt"
+  yarn rojo \{ color #cc0000 runs 1000 m/kg cone 10 g }
+  yarn añil \{ color #000080 runs 2000 m/kg cone 10 g }
+  weaver Ana \{ density 5 threads/cm loom 20 cm waste 35 cm checkpoint 10 threads }
+  weaver Rosa \{ density 8.5 threads/cm loom 20 cm waste 0 cm }
+  piece belt \{ width 3 cm length 150 cm takeup 10% }
+  piece strap \{ tolerance 0 cm width 4 cm length 50 cm takeup 0% }
+  warp \{ mirror \{ fixed \{ 3 rojo } 2..10 añil } around 1 rojo }
+
+  """

@@ -1,0 +1,222 @@
+// Reads a design file. README.md describes what it holds.
+import scan { Scanner }
+import ./bands { Band, Count, max_count }
+import ./design { Cm, Density, Design, Job, Length, PerCm, Percent, Piece, Rgb, Weaver, Yarn }
+import ./notation
+import ./tokens { Names, next_offset, read_word }
+
+const default_checkpoint = 40
+const default_tolerance: Length = 0.5
+const numerals = ascii_set("0123456789.")
+
+pub fn parse(text: Str) -> Design fails scan.ParseError {
+  var input = tokens.scanner(text), draft = Draft {}
+  while input.skip_to_token() is not none {
+    draft.read_statement(edit input) catch TooDeep(_) {
+      fail input.error("the bands are nested too deeply")
+    }
+  }
+
+  title = draft.title else fail input.error("the file has no `design` line")
+  warp = draft.warp else fail input.error("the file has no `warp`")
+  if draft.weavers.is_empty() { fail input.error("the file has no `weaver`") }
+  if draft.pieces.is_empty() { fail input.error("the file has no `piece`") }
+  Design { title, yarns: draft.yarns, warp, jobs: draft.all_jobs() }
+}
+
+// What has been read so far.
+type Draft {
+  title: Text? = none,
+  warp: Band? = none,
+  yarns: List<Yarn> = [],
+  weavers: List<Weaver> = [],
+  pieces: List<Piece> = [],
+  jobs: Map<(Size, Size), Job> = Map(),  // by the positions of the piece and the weaver
+  yarn_names: Names = Names.new("yarn"),
+  weaver_names: Names = Names.new("weaver"),
+  piece_names: Names = Names.new("piece"),
+}
+
+fn Draft.read_statement(edit self, edit input: Scanner) {
+  start = next_offset(edit input)
+  keyword = read_word(edit input)
+  match keyword {
+    "design" if @title is none => @title = tokens.read_name(edit input, "design")
+    "warp" if @warp is none => @warp = notation.read_group(edit input, @yarn_names)
+    "design" | "warp" => fail input.error_at(start, "a file has only one `{keyword}`")
+    "yarn" => @yarns.push(read_yarn(edit input, edit @yarn_names))
+    "weaver" => @weavers.push(read_weaver(edit input, edit @weaver_names))
+    "piece" => @pieces.push(read_piece(edit input, edit @piece_names))
+    "make" => @read_job(edit input)
+    else => fail input.error_at(start, "expected design, yarn, weaver, piece, warp or make")
+  }
+}
+
+// Reads the rest of `make 4 scarf by Juana`.
+fn Draft.read_job(edit self, edit input: Scanner) {
+  start = next_offset(edit input)
+  copies = tokens.read_count(edit input)
+  piece = @piece_names.read_known(edit input)
+  if not tokens.eat_keyword(edit input, "by") { fail input.error("expected `by` and a weaver") }
+  weaver = @weaver_names.read_known(edit input)
+
+  job = Job { piece: @pieces[piece], weaver: @weavers[weaver], copies }
+  if @jobs.has((piece, weaver)) {
+    fail input.error_at(start, "{job.label()} is already listed")
+  }
+
+  @jobs[(piece, weaver)] = job
+}
+
+// With no `make` lines, each weaver makes one of each piece.
+fn Draft.all_jobs(self) -> List<Job> {
+  if not @jobs.is_empty() { return @jobs.values() }
+  @pieces.flat_map(piece => @weavers.map(weaver => Job { piece, weaver, copies: 1 }))
+}
+
+fn read_yarn(edit input: Scanner, edit names: Names) -> Yarn {
+  name = names.read_new(edit input)
+  var rgb: Rgb? = none, runs: Count? = none, cone: Count? = none
+  read_fields(edit input, ["color", "runs", "cone"], (field, edit value) => match field {
+    "color" => rgb = read_rgb(edit value)
+    "runs" => runs = read_count(edit value, "m/kg")
+    else => cone = read_count(edit value, "g")
+  })
+
+  Yarn {
+    name,
+    rgb: rgb else fail missing(input, name, "color #23356b"),
+    meters_per_kg: runs else fail missing(input, name, "runs 13500 m/kg"),
+    cone_grams: cone else fail missing(input, name, "cone 250 g"),
+  }
+}
+
+fn read_weaver(edit input: Scanner, edit names: Names) -> Weaver {
+  name = names.read_new(edit input)
+  var given_density: Density? = none, given_loom: Length? = none, given_waste: Length? = none
+  var checkpoint: Count = default_checkpoint
+  read_fields(
+    edit input,
+    ["density", "loom", "waste", "checkpoint"],
+    (field, edit value) => match field {
+      "density" => given_density = read_density(edit value)
+      "loom" => given_loom = read_positive_length(edit value)
+      "waste" => given_waste = read_length(edit value)
+      else => checkpoint = read_count(edit value, "threads")
+    },
+  )
+
+  density = given_density else fail missing(input, name, "density 20 threads/cm")
+  loom = given_loom else fail missing(input, name, "loom 75 cm")
+  waste = given_waste else fail missing(input, name, "waste 30 cm")
+  if Count.of(design.threads_within(loom, density)) is none {
+    fail input.error("a loom has to hold from 1 to {max_count} threads")
+  }
+
+  Weaver { name, density, loom, waste, checkpoint }
+}
+
+fn read_piece(edit input: Scanner, edit names: Names) -> Piece {
+  name = names.read_new(edit input)
+  var width: Length? = none, length: Length? = none, takeup: Percent? = none
+  var tolerance: Length = default_tolerance
+  read_fields(
+    edit input,
+    ["width", "length", "takeup", "tolerance"],
+    (field, edit value) => match field {
+      "width" => width = read_positive_length(edit value)
+      "length" => length = read_positive_length(edit value)
+      "takeup" => takeup = read_percent(edit value)
+      else => tolerance = read_length(edit value)
+    },
+  )
+
+  Piece {
+    name,
+    width: width else fail missing(input, name, "width 24 cm"),
+    length: length else fail missing(input, name, "length 170 cm"),
+    takeup: takeup else fail missing(input, name, "takeup 15%"),
+    tolerance,
+  }
+}
+
+// Reads `{ field value … }`, in which each of the fields may come once, in any order.
+fn read_fields(
+  edit input: Scanner,
+  fields: [Str],
+  read_value: fn(Str, edit Scanner) fails scan.ParseError,
+) {
+  input.expect_token("\{")
+  var seen = Set<Text>()
+  while not input.eat_token("}") {
+    start = next_offset(edit input)
+    field = read_word(edit input)
+    if not fields.has(field) {
+      fail input.error_at(start, "expected {fields.join(", ")} or a closing brace")
+    }
+
+    if not seen.add(field) { fail input.error_at(start, "`{field}` is given twice") }
+    read_value(field, edit input)
+  }
+}
+
+fn missing(input: Scanner, name: Str, example: Str) -> scan.ParseError {
+  input.error("{name} needs something like `{example}`")
+}
+
+// Units are required, so that inches are never taken for centimeters.
+fn read_count(edit input: Scanner, unit: Str) -> Count {
+  count = tokens.read_count(edit input)
+  input.expect_token(unit)
+  count
+}
+
+fn read_length(edit input: Scanner) -> Length {
+  start = next_offset(edit input)
+  if Cm.read(input.eat_word(numerals)) is some(number)
+      and Length.of(number) is some(length)
+      and tokens.eat_keyword(edit input, "cm") {
+    return length
+  }
+
+  fail input.error_at(start, "expected a length such as 24.75 cm, up to 100000")
+}
+
+fn read_positive_length(edit input: Scanner) -> Length {
+  start = next_offset(edit input)
+  length = read_length(edit input)
+  if length == 0 { fail input.error_at(start, "this has to be more than 0 cm") }
+  length
+}
+
+fn read_density(edit input: Scanner) -> Density {
+  start = next_offset(edit input)
+  if PerCm.read(input.eat_word(numerals)) is some(number)
+      and Density.of(number) is some(density)
+      and input.eat_token("threads/cm") {
+    return density
+  }
+
+  fail input.error_at(start, "expected a density such as 18.5 threads/cm, from 0.01 to 100000")
+}
+
+fn read_percent(edit input: Scanner) -> Percent {
+  start = next_offset(edit input)
+  if input.eat_word(numerals).to_int() is some(number)
+      and Percent.of(number) is some(percent)
+      and input.eat_token("%") {
+    return percent
+  }
+
+  fail input.error_at(start, "expected a whole percentage from 0% to 100%")
+}
+
+fn read_rgb(edit input: Scanner) -> Rgb {
+  start = next_offset(edit input)
+  if input.eat("#") {
+    hex = read_word(edit input)
+    if hex.size == 6 and hex.parse_digits(16) is some(rgb) { return Rgb(rgb) }
+  }
+
+  fail input.error_at(start, "expected a color such as #23356b")
+}

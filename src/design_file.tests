@@ -1,0 +1,64 @@
+import ./samples { design_text }
+
+fn problem(text: Str) -> Text {
+  _ = parse(text) catch e { return "{e.line}: {e.message}" }
+  "no problem"
+}
+
+fn problem_with(from: Str, to: Str) -> Text { problem(design_text.replace(from, to)) }
+
+test "reads every field, and fills in the two that are optional" {
+  found = parse(design_text)
+  expect found.title == "Little belt"
+  expect found.yarns[1] == Yarn { name: "añil", rgb: 0x80, meters_per_kg: 2000, cone_grams: 10 }
+  expect found.jobs[1] == Job {
+    piece: Piece { name: "belt", width: 3, tolerance: 0.5, length: 150, takeup: 10 },
+    weaver: Weaver { name: "Rosa", density: 8.5, loom: 20, waste: 0, checkpoint: 40 },
+    copies: 1,
+  }
+
+  expect found.jobs[2].piece.tolerance == 0
+  expect found.jobs[2].weaver.checkpoint == 10 and found.jobs[2].weaver.waste == 35
+}
+
+test "everyone makes one of everything, unless the file says who makes what" {
+  expect parse(design_text).jobs.map(job => job.label())
+    == ["belt by Ana", "belt by Rosa", "strap by Ana", "strap by Rosa"]
+  jobs = parse(design_text + "make 3 strap by rosa").jobs
+  expect jobs.map(job => "{job.copies} {job.label()}") == ["3 strap by Rosa"]
+}
+
+test "a mistake in a field is named" {
+  expect problem_with("waste 35 cm", "") == "4: Ana needs something like `waste 30 cm`"
+  expect problem_with("width 3 cm", "width 3 cm width 4 cm") == "6: `width` is given twice"
+  expect problem_with("cone", "skein") == "2: expected color, runs, cone or a closing brace"
+  expect problem_with("#cc0000", "#c00") == "2: expected a color such as #23356b"
+  expect problem_with("3 cm", each("3 in", "3", "-3 cm", "3,5 cm", "3.001 cm", "100001 cm"))
+    == "6: expected a length such as 24.75 cm, up to 100000"
+  expect problem_with("3 cm", "0 cm") == "6: this has to be more than 0 cm"
+  expect problem_with("10%", "101%") == "6: expected a whole percentage from 0% to 100%"
+  expect problem_with("8.5", "0").starts_with("5: expected a density")
+  expect problem_with("8.5", each("0.01", "5001"))
+    == "5: a loom has to hold from 1 to 100000 threads"
+}
+
+test "a mistake in a statement is named" {
+  expect problem("") == "1: the file has no `design` line"
+  expect problem("design x") == "1: the file has no `warp`"
+  expect problem_with("weaver", "// weaver") == "9: the file has no `weaver`"
+  expect problem_with("piece", "// piece") == "9: the file has no `piece`"
+  expect problem_with("Rosa", "ANA") == "5: there's already a weaver named ANA"
+  expect problem(design_text + `warp { 1 rojo }`) == "9: a file has only one `warp`"
+  expect problem(design_text + "}") == "9: expected design, yarn, weaver, piece, warp or make"
+  expect problem(design_text + "make 1 belt by Eva") == "9: no weaver named Eva is declared above"
+  expect problem(design_text + "make 1 belt by Ana make 2 belt by Ana")
+    == "9: belt by Ana is already listed"
+  expect problem("warp " + `{ mirror `.repeat(200)) == "1: the bands are nested too deeply"
+}
+
+test "a damaged file is read or refused, without a panic" (position: u16, new_byte: u8?) {
+  var bytes = copy design_text.bytes
+  at = Int(position) % bytes.size
+  if new_byte is some(byte) { bytes[at] = byte } else { bytes.truncate(at) }
+  _ = problem(bytes.utf8_lossy())
+}
