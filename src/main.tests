@@ -1,0 +1,51 @@
+// These tests run the real main on a simulated machine.
+import server/scenarios { CommandResult, run_command }
+import ./samples { design_text }
+
+fn with_tool(scene: fn()) {
+  scenarios.run(main, autostart: false, files: [("belt.warp", design_text)], scene)
+}
+
+const refusal =
+  "warp: strap by Ana can't be 4 cm wide: the bands make nothing within 0 cm of that. "
+    + "The nearest workable widths are 3.8 cm (19 threads) and 4.2 cm (21 threads).\n"
+
+test "fit lists each weaver's thread count" with scenarios {
+  with_tool(() => {
+    expected = """
+      Little belt
+
+      Piece  Weaver  Make  Threads    Width  Asked for
+      belt   Ana        1       15     3 cm       3 cm
+      belt   Rosa       1       25  2.94 cm       3 cm
+
+      """
+    expect run_command("fit belt.warp --piece belt") == CommandResult { stdout: expected }
+  })
+}
+
+test "a refused width exits with 1, and the others are still fitted" with scenarios {
+  with_tool(() => {
+    outcome = run_command("fit belt.warp --weaver ana")
+    expect outcome.exit_code == 1 and outcome.stderr == refusal
+    expect outcome.stdout.contains("belt   Ana") and not outcome.stdout.contains("strap")
+    expect run_command("fit belt.warp --weaver ana --piece strap")
+      == CommandResult { exit_code: 1, stderr: refusal }
+  })
+}
+
+fn rejected(message: Str) -> CommandResult {
+  CommandResult { exit_code: 2, stderr: "warp: {message}\n" }
+}
+
+test "bad input exits with 2" with scenarios {
+  with_tool(() => {
+    scenarios.write_file("bad.warp", design_text.replace("3 rojo", "3 roja"))
+    expect run_command("fit bad.warp")
+      == rejected("bad.warp:8:27: no yarn named roja is declared above")
+    expect run_command("fit lost.warp") == rejected("lost.warp: no such file or folder")
+    expect run_command("fit belt.warp --weaver Eva")
+      == rejected("belt.warp: nothing to be made matches that --piece or --weaver")
+    expect run_command("fit").exit_code == 2
+  })
+}
