@@ -15,7 +15,8 @@ data Options {
 }
 
 type Command =
-  | fit(design: cli.File)  // list each warp's thread count and width
+  | fit(design: cli.File)     // list each warp's thread count and width
+  | sheets(design: cli.File)  // print the winding sheets
 
 Options is cli.Cli {
   piece as "--piece NAME", weaver as "--weaver NAME", command as "COMMAND"
@@ -44,12 +45,13 @@ fn print(text: Str) {
 // A refused width doesn't hold up the other warps, but it does make the exit code 1.
 fn run(options: Options) -> u8 {
   file = match options.command {
-    :fit(design) => design.path()
+    :fit(design) | :sheets(design) => design.path()
   }
 
   plan = read_plan(file, options)
   match options.command {
     :fit(_) => print(screen.overview(plan))
+    :sheets(_) => print(screen.sheets(plan))
   }
 
   for refusal in plan.refusals { io.print_error("warp: {wording.refusal(refusal)}") }

@@ -1,9 +1,14 @@
 // The words and tables that are the same in the terminal and on paper.
 import unicode { Align }
-import ./design { Cm, Weaver }
+import ./bands { Color }
+import ./design { Cm, Weaver, Yarn }
 import ./fitting { Refusal, Warp }
+import ./winding
 
-pub data Table { headings: List<Text>, alignments: List<Align>, rows: List<List<Text>> }
+pub data Table { headings: List<Text>, alignments: List<Align>, rows: List<Row> }
+
+// On paper, a row that's about one yarn has a swatch of its color.
+pub data Row { cells: List<Text>, color: Color? = none, ends_group: Bool = false }
 
 pub fn cm(length: Cm) -> Text { "{length.text().without_trailing_zeros()} cm" }
 
@@ -13,15 +18,71 @@ pub fn overview(warps: [Warp]) -> Table {
   Table {
     headings: ["Piece", "Weaver", "Make", "Threads", "Width", "Asked for"],
     alignments: [:left, :left, :right, :right, :right, :right],
-    rows: warps.map(warp => [
-      warp.job.piece.name,
-      warp.job.weaver.name,
-      "{warp.job.copies}",
-      "{warp.threads.size}",
-      cm(warp.job.weaver.width_of(warp.threads.size)),
-      cm(warp.job.piece.width),
-    ]),
+    rows: warps.map(warp => Row {
+      cells: [
+        warp.job.piece.name,
+        warp.job.weaver.name,
+        "{warp.job.copies}",
+        "{warp.threads.size}",
+        cm(warp.job.weaver.width_of(warp.threads.size)),
+        cm(warp.job.piece.width),
+      ],
+    }),
   }
+}
+
+// What a weaver needs to know before she winds.
+pub fn instructions(warp: Warp) -> List<Text> {
+  job = warp.job
+  size = warp.threads.size
+  density = job.weaver.density.text().without_trailing_zeros()
+  var lines: List<Text> = [
+    "Wind {job.copies.with_noun("warp", "warps")} of {threads(size)}, with each thread {job.thread_cm()} cm long.",
+    "At {density} threads/cm it weaves {cm(job.weaver.width_of(size))} wide ({cm(job.piece.width)} asked for).",
+    "Tie a counting cord at each checkpoint, every {threads(job.weaver.checkpoint)}.",
+  ]
+
+  if warp.threads == warp.threads.reversed() {
+    half = size / 2
+    center = if size % 2 == 0 {
+      "between threads {half} and {half + 1}"
+    } else {
+      "thread {half + 1}"
+    }
+
+    lines.push("It reads the same from both edges. The center is {center}.")
+  }
+
+  lines
+}
+
+pub fn steps(warp: Warp, yarns: [Yarn]) -> Table {
+  Table {
+    headings: ["Wind", "Yarn", "From", "To", "Checkpoint"],
+    alignments: [:right, :left, :right, :right, :left],
+    rows: winding.steps(warp.threads, warp.job.weaver.checkpoint)
+      .map(step => step_row(step, yarns)),
+  }
+}
+
+fn step_row(step: winding.Step, yarns: [Yarn]) -> Row {
+  first = step.total - step.count + 1
+  tie = if step.checkpoint is some(number) { "tie {number}: {step.total} wound" } else { "" }
+  Row {
+    cells: ["{step.count}", yarns[step.color].name, "{first}", "{step.total}", tie],
+    color: step.color,
+    ends_group: step.checkpoint is not none,
+  }
+}
+
+pub fn final_count(warp: Warp, yarns: [Yarn]) -> Text {
+  var counts = List<Text>()
+  for color, yarn in yarns {
+    count = warp.threads.count(thread => thread == color)
+    if count > 0 { counts.push("{count} {yarn.name}") }
+  }
+
+  "Final count: {counts.join(" + ")} = {threads(warp.threads.size)}."
 }
 
 pub fn refusal(refused: Refusal) -> Text {
