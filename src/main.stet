@@ -17,6 +17,7 @@ data Options {
 type Command =
   | fit(design: cli.File)     // list each warp's thread count and width
   | sheets(design: cli.File)  // print the winding sheets
+  | order(design: cli.File)   // print the yarn order
 
 Options is cli.Cli {
   piece as "--piece NAME", weaver as "--weaver NAME", command as "COMMAND"
@@ -35,7 +36,9 @@ fn read_plan(file: Path, options: Options) -> Plan {
     fail Failure.bad_input("{file}: nothing to be made matches that --piece or --weaver")
   }
 
-  Plan(design)
+  Plan(design) catch e {
+    fail Failure.bad_input("{file}: that takes too much {e.name} to count")
+  }
 }
 
 fn print(text: Str) {
@@ -45,13 +48,14 @@ fn print(text: Str) {
 // A refused width doesn't hold up the other warps, but it does make the exit code 1.
 fn run(options: Options) -> u8 {
   file = match options.command {
-    :fit(design) | :sheets(design) => design.path()
+    :fit(design) | :sheets(design) | :order(design) => design.path()
   }
 
   plan = read_plan(file, options)
   match options.command {
     :fit(_) => print(screen.overview(plan))
     :sheets(_) => print(screen.sheets(plan))
+    :order(_) => print(screen.order(plan))
   }
 
   for refusal in plan.refusals { io.print_error("warp: {wording.refusal(refusal)}") }

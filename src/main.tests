@@ -76,3 +76,28 @@ test "sheets prints each step and checkpoint" with scenarios {
       == CommandResult { stdout: expected }
   })
 }
+
+test "order totals each color, and names the warp that it leaves out" with scenarios {
+  with_tool(() => {
+    scenarios.write_file(
+      "belt.warp",
+      design_text + "make 3 belt by Ana make 1 belt by Rosa make 2 strap by Ana",
+    )
+
+    // Ana winds 3 × (7 rojo + 8 añil) at 200 cm, and Rosa 7 rojo + 18 añil at 165 cm.
+    expected = """
+      Little belt: yarn order
+
+      Yarn  Length  Weight       Buy  Left over
+      rojo    54 m    54 g  6 × 10 g        6 g
+      añil    78 m    39 g  4 × 10 g        1 g
+
+      This is warp yarn only, with take-up and loom waste. Weft is extra.
+      For: 3 × belt by Ana, 1 × belt by Rosa.
+      NOT INCLUDED, as the width was refused: 2 × strap by Ana.
+
+      """
+    expect run_command("order belt.warp")
+      == CommandResult { exit_code: 1, stdout: expected, stderr: refusal }
+  })
+}

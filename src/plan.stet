@@ -2,8 +2,15 @@
 import unicode
 import ./design { Design, Job, Yarn }
 import ./fitting { Refusal, Warp }
+import ./order
 
-pub data Plan { title: Text, yarns: List<Yarn>, warps: List<Warp>, refusals: List<Refusal> }
+pub data Plan {
+  title: Text,
+  yarns: List<Yarn>,
+  warps: List<Warp>,
+  refusals: List<Refusal>,
+  order: List<order.Line>,
+}
 
 // A name that's left out matches every job.
 pub fn is_selected(job: Job, piece: Text?, weaver: Text?) -> Bool {
@@ -16,7 +23,7 @@ fn matches(name: Str, wanted: Text?) -> Bool {
 }
 
 pub fn Plan.new(design: Design) -> Plan {
-  claim result.warps.size + result.refusals.size == design.jobs.size
+  claim if succeeds { result.warps.size + result.refusals.size == design.jobs.size }
 
   var warps = List<Warp>(), refusals = List<Refusal>()
   for job in design.jobs {
@@ -26,5 +33,11 @@ pub fn Plan.new(design: Design) -> Plan {
     }
   }
 
-  Plan { title: design.title, yarns: design.yarns, warps, refusals }
+  Plan {
+    title: design.title,
+    yarns: design.yarns,
+    warps,
+    refusals,
+    order: order.lines(warps, design.yarns),
+  }
 }

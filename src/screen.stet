@@ -23,6 +23,16 @@ fn sheet(warp: Warp, plan: Plan) -> Text {
     """
 }
 
+pub fn order(plan: Plan) -> Text {
+  """
+    {plan.title}: yarn order
+
+    {aligned(wording.order(plan))}
+    {wording.order_notes(plan).join("\n")}
+
+    """
+}
+
 // Lines up the columns, and draws a rule under each group of rows.
 fn aligned(table: Table) -> Text {
   plain =

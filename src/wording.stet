@@ -1,8 +1,10 @@
 // The words and tables that are the same in the terminal and on paper.
 import unicode { Align }
 import ./bands { Color }
-import ./design { Cm, Weaver, Yarn }
+import ./design { Cm, Job, Weaver, Yarn }
 import ./fitting { Refusal, Warp }
+import ./order { Line }
+import ./plan { Plan }
 import ./winding
 
 pub data Table { headings: List<Text>, alignments: List<Align>, rows: List<Row> }
@@ -84,6 +86,47 @@ pub fn final_count(warp: Warp, yarns: [Yarn]) -> Text {
 
   "Final count: {counts.join(" + ")} = {threads(warp.threads.size)}."
 }
+
+pub fn order(plan: Plan) -> Table {
+  Table {
+    headings: ["Yarn", "Length", "Weight", "Buy", "Left over"],
+    alignments: [:left, :right, :right, :right, :right],
+    rows: plan.order
+      .filter(line => line.cones > 0)
+      .map(line => order_row(line, plan.yarns[line.color])),
+  }
+}
+
+fn order_row(line: Line, yarn: Yarn) -> Row {
+  Row {
+    cells: [
+      yarn.name,
+      "{line.cm.ceil_div(100).with_commas()} m",
+      "{line.grams.with_commas()} g",
+      "{line.cones.with_commas()} × {yarn.cone_grams.with_commas()} g",
+      "{(line.cones * yarn.cone_grams - line.grams).with_commas()} g",
+    ],
+    color: line.color,
+  }
+}
+
+// An order may go to the shop by itself, so it says what it does and doesn't cover.
+pub fn order_notes(plan: Plan) -> List<Text> {
+  var notes: List<Text> = ["This is warp yarn only, with take-up and loom waste. Weft is extra."]
+  if not plan.warps.is_empty() {
+    notes.push("For: {job_list(plan.warps.map(warp => warp.job))}.")
+  }
+
+  if not plan.refusals.is_empty() {
+    notes.push(
+      "NOT INCLUDED, as the width was refused: {job_list(plan.refusals.map(refused => refused.job))}."
+    )
+  }
+
+  notes
+}
+
+fn job_list(jobs: [Job]) -> Text { jobs.map(job => "{job.copies} × {job.label()}").join(", ") }
 
 pub fn refusal(refused: Refusal) -> Text {
   job = refused.job

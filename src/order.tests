@@ -1,0 +1,21 @@
+import ./samples
+
+// A cone holds 10 m, which is five of a sample job's threads.
+const yarn = Yarn { name: "rojo", rgb: 0xcc0000, meters_per_kg: 1000, cone_grams: 10 }
+
+fn warp_of(threads: Size, copies: bands.Count = 1) -> Warp {
+  Warp { job: design.Job { ..samples.job(10), copies }, threads: List.filled(threads, 0) }
+}
+
+test "one thread more than a cone holds takes another cone" {
+  expect lines([warp_of(5)], [yarn]) == [Line { color: 0, cm: 1000, grams: 10, cones: 1 }]
+  expect lines([warp_of(6)], [yarn]) == [Line { color: 0, cm: 1200, grams: 12, cones: 2 }]
+}
+
+test "every copy counts, and warps share cones" {
+  expect lines([warp_of(2, copies: 3), warp_of(4)], [yarn])[0].cones == 2
+}
+
+test "a yarn that isn't used isn't bought" {
+  expect lines([warp_of(5)], [yarn, yarn])[1].cones == 0
+}
