@@ -2,6 +2,8 @@
 import cli
 import io
 import system
+import ./bands
+import ./booklet
 import ./design_file
 import ./plan { Plan, is_selected }
 import ./screen
@@ -15,13 +17,26 @@ data Options {
 }
 
 type Command =
-  | fit(design: cli.File)     // list each warp's thread count and width
-  | sheets(design: cli.File)  // print the winding sheets
-  | order(design: cli.File)   // print the yarn order
+  | fit(design: cli.File)               // list each warp's thread count and width
+  | sheets(design: cli.File)            // print the winding sheets
+  | order(design: cli.File)             // print the yarn order
+  | preview(design: cli.File, Preview)  // draw each warp in color
+  | booklet(design: cli.File, Booklet)  // write all of those as one page to print
+
+data Preview {
+  columns: bands.Count = 80,  // how wide to draw it
+}
+
+data Booklet {
+  out: cli.File,  // the HTML file to write
+}
 
 Options is cli.Cli {
   piece as "--piece NAME", weaver as "--weaver NAME", command as "COMMAND"
 }
+
+Preview is cli.Cli
+Booklet is cli.Cli
 
 type Failure = bad_input(Text) | lost_output(Text)
 
@@ -45,10 +60,19 @@ fn print(text: Str) {
   io.with_stdout(add => add(text)) catch e { fail Failure.lost_output("{e.unquoted()}") }
 }
 
+fn save_booklet(plan: Plan, out: Path, design: Path) {
+  is_design = io.is_same_file(out, design) catch e { fail Failure.lost_output("{e.unquoted()}") }
+  if is_design { fail Failure.bad_input("--out would overwrite the design") }
+  io.save_or_print(out, add => add(booklet.html(plan).text())) catch e {
+    fail Failure.lost_output("{e.unquoted()}")
+  }
+}
+
 // A refused width doesn't hold up the other warps, but it does make the exit code 1.
 fn run(options: Options) -> u8 {
   file = match options.command {
-    :fit(design) | :sheets(design) | :order(design) => design.path()
+    :fit(design) | :sheets(design) | :order(design) | :preview(design, _) | :booklet(design, _) =>
+      design.path()
   }
 
   plan = read_plan(file, options)
@@ -56,6 +80,8 @@ fn run(options: Options) -> u8 {
     :fit(_) => print(screen.overview(plan))
     :sheets(_) => print(screen.sheets(plan))
     :order(_) => print(screen.order(plan))
+    :preview(_, preview) => print(screen.previews(plan, preview.columns))
+    :booklet(_, Booklet { out }) => save_booklet(plan, out.path(), file)
   }
 
   for refusal in plan.refusals { io.print_error("warp: {wording.refusal(refusal)}") }

@@ -101,3 +101,64 @@ test "order totals each color, and names the warp that it leaves out" with scena
       == CommandResult { exit_code: 1, stdout: expected, stderr: refusal }
   })
 }
+
+test "preview draws the warp in its yarns' colors" with scenarios {
+  with_tool(() => {
+    red = "\u{1b}[38;2;204;0;0;48;2;204;0;0m▌"
+    blue = "\u{1b}[38;2;0;0;128;48;2;0;0;128m▌"
+    row = "{red.repeat(3)}{blue.repeat(4)}{red}{blue.repeat(4)}{red.repeat(3)}\u{1b}[0m\n"
+    expect run_command("preview belt.warp --piece belt --weaver Ana --columns 15")
+      == CommandResult { stdout: "belt by Ana: 15 threads, 3 cm\n{row.repeat(5)}" }
+  })
+}
+
+fn saved_booklet() -> Text {
+  scenarios.read_file("out.html") else panic("no booklet was written")
+}
+
+test "a booklet has the previews, the sheets, the order and the refusals" with scenarios {
+  with_tool(() => {
+    expect run_command("booklet belt.warp --weaver Ana --out out.html")
+      == CommandResult { exit_code: 1, stderr: refusal }
+    page = saved_booklet()
+    expect page.contains("<rect x='3' width='4' height='1' fill='#000080'/>")
+    expect page.contains("<h2>Little belt: belt by Ana</h2>") and page.contains("tie 2: 15 wound")
+    expect not page.contains("<h2>Little belt: strap")
+    expect page.contains("2 × 10 g") and page.contains("NOT INCLUDED")
+    expect page.contains("3.8 cm (19 threads) and 4.2 cm (21 threads)")
+  })
+}
+
+test "a name can't put markup in the booklet" with scenarios {
+  with_tool(() => {
+    scenarios.write_file(
+      "belt.warp",
+      design_text.replace(each("rojo", "Ana", `"Little belt"`), `"<script>"`),
+    )
+    expect run_command("booklet belt.warp --piece belt --out out.html") == CommandResult {}
+    expect saved_booklet().contains("&lt;script&gt;") and not saved_booklet().contains("<script>")
+  })
+}
+
+test "a booklet never replaces its design, and one that can't be saved exits with 3"
+    with scenarios {
+  with_tool(() => {
+    expect run_command("booklet belt.warp --out ./belt.warp")
+      == rejected("--out would overwrite the design")
+    expect scenarios.read_file("belt.warp") == design_text
+    expect run_command("booklet belt.warp --out lost/out.html").exit_code == 3
+  })
+}
+
+test "whatever fails, the booklet is the old one or the new one" with scenarios {
+  with_tool(() => {
+    expect run_command("booklet belt.warp --piece belt --weaver Ana --out out.html")
+      == CommandResult {}
+    scenarios.check_all_or_nothing("booklet belt.warp --piece belt --out out.html")
+  })
+}
+
+test "two runs that write one booklet don't mix their pages" with scenarios {
+  command = "booklet belt.warp --piece belt --out out.html --weaver"
+  with_tool(() => scenarios.check_concurrent("{command} Ana", "{command} Rosa"))
+}

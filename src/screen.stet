@@ -1,7 +1,9 @@
 // What the commands print in a terminal.
 import unicode
+import ./bands { Count }
 import ./fitting { Warp }
 import ./plan { Plan }
+import ./preview
 import ./wording { Table }
 
 pub fn overview(plan: Plan) -> Text {
@@ -21,6 +23,12 @@ fn sheet(warp: Warp, plan: Plan) -> Text {
     {aligned(wording.steps(warp, plan.yarns))}{wording.final_count(warp, plan.yarns)}
 
     """
+}
+
+pub fn previews(plan: Plan, columns: Count) -> Text {
+  plan.warps
+    .map(warp => "{wording.caption(warp)}\n{preview.for_terminal(warp, plan.yarns, columns)}")
+    .join("\n")
 }
 
 pub fn order(plan: Plan) -> Text {

@@ -33,6 +33,11 @@ pub fn overview(warps: [Warp]) -> Table {
   }
 }
 
+pub fn caption(warp: Warp) -> Text {
+  size = warp.threads.size
+  "{warp.job.label()}: {threads(size)}, {cm(warp.job.weaver.width_of(size))}"
+}
+
 // What a weaver needs to know before she winds.
 pub fn instructions(warp: Warp) -> List<Text> {
   job = warp.job
