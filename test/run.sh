@@ -1,0 +1,58 @@
+#!/bin/sh
+set -eu
+# Runs the built program, $PROGRAM, on the example and on the largest loom, and recounts its sheets.
+example="$(dirname "$0")/../examples/atitlan.warp"
+
+# Winds a printed sheet, and checks its totals, its checkpoints and its symmetry.
+recount() {
+  awk -v expected="$1" '
+    function fail(why) { print "line " NR ": " why; failed = 1; exit 1 }
+    $1 ~ /^[0-9]+$/ {
+      if ($3 != wound + 1) fail("wrong first thread")
+      for (i = 0; i < $1; i++) thread[++wound] = $2
+      if ($4 != wound) fail("wrong running total")
+      if ($5 == "tie" && ($6 != ++ties ":" || $7 != wound)) fail("wrong checkpoint")
+    }
+    END {
+      if (failed) exit 1
+      if (wound != expected) fail("wound " wound " threads, not " expected)
+      for (i = 1; i <= wound; i++) if (thread[i] != thread[wound + 1 - i]) fail("not mirrored")
+    }' sheet
+}
+
+"$PROGRAM" sheets "$example" --piece shawl --weaver Ixchel > sheet
+recount 1560
+"$PROGRAM" sheets "$example" --piece scarf --weaver Catarina > sheet
+recount 362
+"$PROGRAM" booklet "$example" --out atitlan.html
+test "$(grep -c '<h2>' atitlan.html)" = 7
+
+{ cat "$example"; echo "make 1 shawl by Catarina"; } > refused.warp
+code=0
+"$PROGRAM" fit refused.warp > out 2> err || code=$?
+test "$code" = 1
+grep -qF 'The nearest workable width is 49.94 cm (824 threads).' err
+
+cat > largest.warp <<'END'
+design Largest
+yarn red  { color #ff0000  runs 1 m/kg  cone 1 g }
+yarn blue { color #0000ff  runs 100000 m/kg  cone 100000 g }
+weaver Mill { density 100 threads/cm  loom 1000 cm  waste 100000 cm  checkpoint 1 threads }
+piece sail { width 1000 cm  length 100000 cm  takeup 100%  tolerance 0 cm }
+warp { mirror { repeat 1..100000 { 1..9 red  1..9 blue }  1..100 red } around 2 blue }
+make 100000 sail by Mill
+END
+"$PROGRAM" sheets largest.warp > sheet
+recount 100000
+for command in fit order preview; do "$PROGRAM" "$command" largest.warp > out; done
+"$PROGRAM" booklet largest.warp --out largest.html
+
+# A total that's too large to count is refused, and doesn't wrap around.
+for number in $(seq 60); do
+  echo "piece sail$number { width 1000 cm  length 100000 cm  takeup 100% }"
+  echo "make 100000 sail$number by Mill"
+done >> largest.warp
+code=0
+"$PROGRAM" order largest.warp > out 2> err || code=$?
+test "$code" = 2
+grep -qF 'too much red to count' err
