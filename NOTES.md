@@ -14,3 +14,16 @@
 4. I'm never given a warp that's wider than my loom, or that misses the piece's width by more than its tolerance.
 5. A width is refused only if there's no way to make it. The widths that I'm offered instead work, and are the nearest that do.
 6. The yarn order never leaves us short of a color.
+
+## Other rules
+- If two thread counts are equally near a width, the narrower wins, since it takes less yarn.
+- No stripe or repeat shrinks to nothing: a range starts at 1 or more.
+- Two ranges that are written alike may come out different. Only `mirror` and `repeat` keep bands equal.
+- A fixed band is wound once for each time that a repeat around it runs, and backward in a mirror's second half.
+- Neighboring stripes of one yarn are one step on a sheet. A stripe that crosses a checkpoint is split there, and the last thread is always a checkpoint.
+- A thread's length is the piece's length, plus take-up on that, plus the weaver's waste, rounded up to a centimeter.
+- The order pools each color across the weavers, and then rounds up to whole cones. It has no weft and no allowance for mistakes. With `--piece` or `--weaver`, it covers just those warps.
+- Names match whatever their case, but accents count.
+- A piece and a weaver can be paired in only one `make` line.
+- Lengths and densities have at most two decimal places. Numbers go up to 100,000, and so do the threads on a loom. Take-up goes up to 100%, and bands nest 100 deep.
+- A booklet replaces the file that `--out` names, unless that's the design itself.
