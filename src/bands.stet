@@ -134,13 +134,12 @@ pub proof fn mirrored_bands_read_the_same_from_both_edges(band: Band, layout: La
   if layout is :stripe(color, threads) { repeating_keeps_symmetry([color], threads) }
   if band is :repeat(_, inner) and layout is :repeat(times, body) {
     mirrored_bands_read_the_same_from_both_edges(inner, body)
+
+    // A row of symmetric bodies is symmetric, as a stripe is a row of single threads.
     repeating_keeps_symmetry(threads_of(body), times)
   }
 
   if band is :mirror(_, inner) and layout is :mirror(side, center) {
     mirrored_bands_read_the_same_from_both_edges(inner, center)
-    reversed_join(threads_of(side) + threads_of(center), threads_of(side).reversed())
-    reversed_join(threads_of(side), threads_of(center))
-    reversed_twice(threads_of(side))
   }
 }

@@ -149,8 +149,6 @@ fn joined_choices(joint: Joint, firsts: [Choice?], seconds: [Choice?], limit: Co
     if is_complete(firsts, first, limit) and is_complete(seconds, second, limit) {
       is_complete(result, joint.band(first, second), limit)
     }
-  } by {
-    joins_are_complete(joint, first, second, firsts, seconds, result, limit)
   }
 
   size = min(joint.copies * firsts.size + seconds.size, limit + 1)
@@ -203,8 +201,6 @@ fn repeat_choices(span: Span, bodies: [Choice?], stretch: F64, limit: Count) -> 
 
   var choices = no_choices(min(span.most * bodies.size, limit + 1))
   for times in span.least..span.most + 1 {
-    invariant every fewer in span.least..times { has_multiples(choices, bodies, fewer, limit) }
-
     for width in 0..min(bodies.size, limit / times + 1) {
       invariant every fewer in span.least..times { has_multiples(choices, bodies, fewer, limit) }
       invariant every done in 0..width {

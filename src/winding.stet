@@ -19,8 +19,6 @@ pub fn steps(threads: [Color], interval: Count) -> List<Step> {
 
   var all = List<Step>(), wound: Size = 0
   while wound < threads.size {
-    invariant wound <= threads.size and wound == all.sum(step => step.count)
-
     step = next_step(threads, wound, interval)
     all.push(step)
     wound = step.total

@@ -12,7 +12,6 @@ proof fn repeating_keeps_symmetry(threads: [Color], times: Int) {
 
   if times > 0 {
     repeating_keeps_symmetry(threads, times - 1)
-    reversed_join(repeated(threads, times - 1), threads)
     repeats_commute(threads, times - 1)
   }
 }
