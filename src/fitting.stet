@@ -27,8 +27,60 @@ pub spec fn excess(threads: Int, job: Job) -> Int {
   threads * 10_000 - job.piece.width.units * job.weaver.density.units
 }
 
+// Whether the width of this many threads, rounded to the nearest 0.01 cm with a half going up, is
+// within the piece's tolerance.
+pub spec fn is_near_enough(threads: Int, job: Job) -> Bool {
+  slack = (2 * job.piece.tolerance.units + 1) * job.weaver.density.units
+  -slack <= 2 * excess(threads, job) < slack
+}
+
+// Whether there's any way at all to make the piece.
+pub spec fn can_make(band: Band, job: Job) -> Bool {
+  any layout: Layout {
+    is_workable(layout, band, job.weaver) and is_near_enough(thread_count(layout), job)
+  }
+}
+
+// No workable warp is nearer to the piece's width, and any that's just as near is wider.
+pub spec fn is_nearest(threads: Int, band: Band, job: Job) -> Bool {
+  every layout: Layout {
+    if is_workable(layout, band, job.weaver) {
+      miss = excess(threads, job).abs()
+      other_miss = excess(thread_count(layout), job).abs()
+      miss < other_miss or (miss == other_miss and threads <= thread_count(layout))
+    }
+  }
+}
+
+// The warp is one that the design allows and the loom holds, at the best width for its job.
+pub spec fn is_right_warp(warp: Warp, band: Band) -> Bool {
+  is_near_enough(warp.threads.size, warp.job)
+    and is_nearest(warp.threads.size, band, warp.job)
+    and any layout: Layout {
+      is_workable(layout, band, warp.job.weaver) and warp.threads == threads_of(layout)
+    }
+}
+
+// What's offered instead is workable, and nothing workable is nearer.
+pub spec fn has_right_offers(refusal: Refusal, band: Band) -> Bool {
+  job = refusal.job
+  (if refusal.narrower is some(below) {
+    can_wind(below, band, job.weaver) and excess(below, job) < 0
+  })
+    and (if refusal.wider is some(above) {
+      can_wind(above, band, job.weaver) and excess(above, job) > 0
+    })
+    and every layout: Layout {
+      if is_workable(layout, band, job.weaver) {
+        (refusal.narrower is some(below) and thread_count(layout) <= below)
+          or (refusal.wider is some(above) and thread_count(layout) >= above)
+      }
+    }
+}
+
 pub fn is_within_tolerance(threads: Size, job: Job) -> Bool {
   require threads <= bands.max_count
+  claim result == is_near_enough(threads, job)
 
   // Rounding the width gives at most half a hundredth of a centimeter more, and never takes any
   // away.
@@ -42,12 +94,9 @@ pub fn is_within_tolerance(threads: Size, job: Job) -> Bool {
 }
 
 pub fn fit(band: Band, job: Job) -> Fit {
-  claim if result is :fits(warp) {
-    warp.job == job and is_within_tolerance(warp.threads.size, job) and any layout: Layout {
-      is_workable(layout, band, job.weaver) and warp.threads == threads_of(layout)
-    }
-  }
-
+  claim (result is :fits(_)) == can_make(band, job)
+  claim if result is :fits(warp) { warp.job == job and is_right_warp(warp, band) }
+  claim if result is :refused(refusal) { refusal.job == job and has_right_offers(refusal, band) }
   claim if result is :fits(warp) and bands.is_mirrored(band) {
     warp.threads.reversed() == warp.threads
   }
@@ -58,24 +107,6 @@ pub fn fit(band: Band, job: Job) -> Fit {
       if is_workable(layout, band, job.weaver) {
         excess(thread_count(layout), job).abs()
           > job.piece.tolerance.units * job.weaver.density.units
-      }
-    }
-  }
-
-  // What's offered instead is workable, and nothing workable is nearer.
-  claim if result is :refused(refusal) and refusal.narrower is some(threads) {
-    can_wind(threads, band, job.weaver) and excess(threads, job) < 0
-  }
-
-  claim if result is :refused(refusal) and refusal.wider is some(threads) {
-    can_wind(threads, band, job.weaver) and excess(threads, job) > 0
-  }
-
-  claim if result is :refused(refusal) {
-    every layout: Layout {
-      if is_workable(layout, band, job.weaver) {
-        (refusal.narrower is some(below) and thread_count(layout) <= below)
-          or (refusal.wider is some(above) and thread_count(layout) >= above)
       }
     }
   }
