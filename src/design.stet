@@ -42,7 +42,8 @@ pub fn Weaver.capacity(self) -> Count { threads_within(@loom, @density) }
 // compared as they're shown, so a width that's offered can be typed back with no tolerance at all.
 pub fn Weaver.width_of(self, threads: Size) -> Cm {
   require threads <= max_count
-  claim 2 * (result.units * @density.units - threads * 10_000).abs() <= @density.units
+  claim -@density.units < 2 * (result.units * @density.units - threads * 10_000) <= @density.units
+  claim if threads <= @capacity() { 0 <= result <= @loom }
 
   Cm.units((threads * 20_000 + @density.units) / (2 * @density.units))
 }

@@ -154,3 +154,15 @@ fn better_of(narrower: Size?, wider: Size?, job: Job) -> Size? {
   exact = job.piece.width.units * job.weaver.density.units
   if exact - low * 10_000 <= high * 10_000 - exact { low } else { high }
 }
+
+// A width that's offered is accepted when it's typed back, whatever the tolerance, and comes out
+// just that wide. Above 100 threads/cm, several counts round to one width, and another may be
+// taken.
+pub proof fn offered_widths_are_accepted(band: Band, job: Job, threads: Size, retry: Job) {
+  require fit(band, job) is :refused(refusal)
+    and (refusal.narrower == threads or refusal.wider == threads)
+  require retry.weaver == job.weaver, retry.piece.width == job.weaver.width_of(threads)
+  claim fit(band, retry) is :fits(warp)
+    and job.weaver.width_of(warp.threads.size) == retry.piece.width
+    and (job.weaver.density > 100 or warp.threads.size == threads)
+}
