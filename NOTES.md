@@ -17,6 +17,7 @@
 
 ## Other rules
 - If two thread counts are equally near a width, the narrower wins, since it takes less yarn.
+- Widths are shown and compared to the nearest 0.01 cm, with a half going up. Above 200 threads/cm that can be 0 cm, so a piece may ask for 0 cm, and is fitted or refused like any other.
 - No stripe or repeat shrinks to nothing: a range starts at 1 or more.
 - Two ranges that are written alike may come out different. Only `mirror` and `repeat` keep bands equal.
 - A fixed band is wound once for each time that a repeat around it runs, and backward in a mirror's second half.

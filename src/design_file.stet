@@ -124,7 +124,8 @@ fn read_piece(edit input: Scanner, edit names: Names) -> Piece {
     edit input,
     ["width", "length", "takeup", "tolerance"],
     (field, edit value) => match field {
-      "width" => width = read_positive_length(edit value)
+      // A very fine warp's width can round to 0 cm, and be offered as that.
+      "width" => width = read_length(edit value)
       "length" => length = read_positive_length(edit value)
       "takeup" => takeup = read_percent(edit value)
       else => tolerance = read_length(edit value)

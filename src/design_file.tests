@@ -35,7 +35,8 @@ test "a mistake in a field is named" {
   expect problem_with("#cc0000", "#c00") == "2: expected a color such as #23356b"
   expect problem_with("3 cm", each("3 in", "3", "-3 cm", "3,5 cm", "3.001 cm", "100001 cm"))
     == "6: expected a length such as 24.75 cm, up to 100000"
-  expect problem_with("3 cm", "0 cm") == "6: this has to be more than 0 cm"
+  expect problem_with("150 cm", "0 cm") == "6: this has to be more than 0 cm"
+  expect problem_with("20 cm", "0 cm") == "4: this has to be more than 0 cm"
   expect problem_with("10%", "101%") == "6: expected a whole percentage from 0% to 100%"
   expect problem_with("8.5", "0").starts_with("5: expected a density")
   expect problem_with("8.5", each("0.01", "5001"))

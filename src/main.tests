@@ -34,6 +34,29 @@ test "a refused width exits with 1, and the others are still fitted" with scenar
   })
 }
 
+test "an offered width can be typed back, even if it rounds to 0 cm" with scenarios {
+  with_tool(() => {
+    fine = design_text.replace("density 5 ", "density 6000 ").replace("loom 20", "loom 10")
+    command = "fit belt.warp --weaver Ana --piece strap"
+    scenarios.write_file("belt.warp", fine)
+    expect run_command(command).stderr.ends_with("workable width is 0 cm (27 threads).\n")
+    scenarios.write_file("belt.warp", fine.replace("width 4 cm", "width 0 cm"))
+    retry = run_command(command)
+    expect retry.exit_code == 0 and retry.stdout.ends_with("11   0 cm       0 cm\n")
+  })
+}
+
+test "a width of 0 cm is refused like any other that's too narrow" with scenarios {
+  with_tool(() => {
+    scenarios.write_file("belt.warp", design_text.replace("width 3 cm", "width 0 cm"))
+    expect run_command("fit belt.warp --weaver Ana --piece belt") == CommandResult {
+      exit_code: 1,
+      stderr: "warp: belt by Ana can't be 0 cm wide: the bands don't shrink that far. "
+        + "The nearest workable width is 2.2 cm (11 threads).\n",
+    }
+  })
+}
+
 fn rejected(message: Str) -> CommandResult {
   CommandResult { exit_code: 2, stderr: "warp: {message}\n" }
 }
