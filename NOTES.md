@@ -23,7 +23,7 @@
 - A fixed band is wound once for each time that a repeat around it runs, and backward in a mirror's second half.
 - Neighboring stripes of one yarn are one step on a sheet. A stripe that crosses a checkpoint is split there, and the last thread is always a checkpoint.
 - A thread's length is the piece's length, plus take-up on that, plus the weaver's waste, rounded up to a centimeter.
-- The order pools each color across the weavers, and then rounds up to whole cones. It has no weft and no allowance for mistakes. With `--piece` or `--weaver`, it covers just those warps.
+- The order pools each color across the weavers, and then rounds up to whole meters, grams and cones. What's left over is the cones' weight less those grams. The order has no weft and no allowance for mistakes. With `--piece` or `--weaver`, it covers just those warps.
 - Names match whatever their case, but accents count.
 - A piece and a weaver can be paired in only one `make` line.
 - Lengths and densities have at most two decimal places. Numbers go up to 100,000, and so do the threads on a loom. Take-up goes up to 100%, and bands nest 100 deep.

@@ -3,12 +3,19 @@ import ./bands { Color }
 import ./design { Yarn }
 import ./fitting { Warp }
 
-pub data Line { color: Color, cm: Size, grams: Int, cones: Int }
+pub data Line {
+  color: Color,
+  cm: Size,
+  meters: Int,
+  grams: Int,
+  cones: Int,
+  spare_grams: Int,  // what's left on the last cone
+}
 
 // A color's total is too large to count.
 pub data TooMuchYarn { name: Text }
 
-spec fn cm_needed(warps: [Warp], color: Int) -> Int {
+pub spec fn cm_needed(warps: [Warp], color: Int) -> Int {
   warps.sum(
     warp => warp.threads.count(thread => thread == color) * warp.job.thread_cm() * warp.job.copies
   )
@@ -17,19 +24,29 @@ spec fn cm_needed(warps: [Warp], color: Int) -> Int {
 // A gram holds as many millimeters as a kilogram holds meters.
 spec fn mm_on(cones: Int, yarn: Yarn) -> Int { cones * yarn.cone_grams * yarn.meters_per_kg }
 
+// There are enough cones, and one fewer wouldn't be. The length and the weight are rounded up to a
+// meter and a gram, and the rest of the cones' weight is spare.
+spec fn has_right_amounts(line: Line, yarn: Yarn) -> Bool {
+  mm = line.cm * 10
+  mm_on(line.cones - 1, yarn) < mm <= mm_on(line.cones, yarn)
+    and (line.meters - 1) * 100 < line.cm <= line.meters * 100
+    and (line.grams - 1) * yarn.meters_per_kg < mm <= line.grams * yarn.meters_per_kg
+    and line.grams + line.spare_grams == line.cones * yarn.cone_grams
+}
+
+// The order has a line for each yarn, with what just these warps take of it.
+pub spec fn is_order_for(order: [Line], warps: [Warp], yarns: [Yarn]) -> Bool {
+  order.size == yarns.size and every color, line in order {
+    line.color == color
+      and line.cm == cm_needed(warps, color)
+      and has_right_amounts(line, yarns[color])
+  }
+}
+
 // Returns a line for each yarn. The weavers share cones, so only the total is rounded up.
 pub fn lines(warps: [Warp], yarns: [Yarn]) -> List<Line> {
   claim fails == any color in 0..yarns.size { cm_needed(warps, color) > 1 << 56 }
-  claim if succeeds { result.size == yarns.size }
-
-  // There's enough of each color, and one cone fewer wouldn't be.
-  claim if succeeds {
-    every color, line in result {
-      line.color == color
-        and line.cm == cm_needed(warps, color)
-        and mm_on(line.cones - 1, yarns[color]) < line.cm * 10 <= mm_on(line.cones, yarns[color])
-    }
-  }
+  claim if succeeds { is_order_for(result, warps, yarns) }
 
   var all = List<Line>()
   for color, yarn in yarns {
@@ -58,8 +75,20 @@ fn total_cm(warps: [Warp], color: Color) -> Size? {
 
 fn line_for(color: Color, yarn: Yarn, cm: Size) -> Line {
   claim result.color == color and result.cm == cm
-  claim mm_on(result.cones - 1, yarn) < cm * 10 <= mm_on(result.cones, yarn)
+  claim has_right_amounts(result, yarn)
+
+  // What's called spare is less than a cone, and using it all for weft leaves enough for the warps.
+  claim 0 <= result.spare_grams < yarn.cone_grams
+  claim cm * 10 + result.spare_grams * yarn.meters_per_kg <= mm_on(result.cones, yarn)
 
   grams = (cm * 10).ceil_div(yarn.meters_per_kg)
-  Line { color, cm, grams, cones: grams.ceil_div(yarn.cone_grams) }
+  cones = grams.ceil_div(yarn.cone_grams)
+  Line {
+    color,
+    cm,
+    meters: cm.ceil_div(100),
+    grams,
+    cones,
+    spare_grams: cones * yarn.cone_grams - grams,
+  }
 }

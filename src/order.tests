@@ -8,8 +8,10 @@ fn warp_of(threads: Size, copies: bands.Count = 1) -> Warp {
 }
 
 test "one thread more than a cone holds takes another cone" {
-  expect lines([warp_of(5)], [yarn]) == [Line { color: 0, cm: 1000, grams: 10, cones: 1 }]
-  expect lines([warp_of(6)], [yarn]) == [Line { color: 0, cm: 1200, grams: 12, cones: 2 }]
+  expect lines([warp_of(5)], [yarn])
+    == [Line { color: 0, cm: 1000, meters: 10, grams: 10, cones: 1, spare_grams: 0 }]
+  expect lines([warp_of(6)], [yarn])
+    == [Line { color: 0, cm: 1200, meters: 12, grams: 12, cones: 2, spare_grams: 8 }]
 }
 
 test "every copy counts, and warps share cones" {
@@ -18,4 +20,10 @@ test "every copy counts, and warps share cones" {
 
 test "a yarn that isn't used isn't bought" {
   expect lines([warp_of(5)], [yarn, yarn])[1].cones == 0
+}
+
+test "a part of a gram is rounded up, and isn't counted as spare" {
+  fine = Yarn { ..yarn, meters_per_kg: 13_500 }
+  expect lines([warp_of(7)], [fine])
+    == [Line { color: 0, cm: 1400, meters: 14, grams: 2, cones: 1, spare_grams: 8 }]
 }

@@ -106,10 +106,10 @@ fn order_row(line: Line, yarn: Yarn) -> Row {
   Row {
     cells: [
       yarn.name,
-      "{line.cm.ceil_div(100).with_commas()} m",
+      "{line.meters.with_commas()} m",
       "{line.grams.with_commas()} g",
       "{line.cones.with_commas()} × {yarn.cone_grams.with_commas()} g",
-      "{(line.cones * yarn.cone_grams - line.grams).with_commas()} g",
+      "{line.spare_grams.with_commas()} g",
     ],
     color: line.color,
   }
