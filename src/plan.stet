@@ -1,16 +1,19 @@
 // The jobs that were asked for, each fitted or refused.
 import unicode
+import ./bands
 import ./design { Design, Job, Yarn }
-import ./fitting { Refusal, Warp }
+import ./fitting { Refusal, Warp, can_make }
 import ./order
 
-pub data Plan {
-  title: Text,
-  yarns: List<Yarn>,
-  warps: List<Warp>,
-  refusals: List<Refusal>,
-  order: List<order.Line>,
+// Every command prints from this, and no other module can build or change one.
+pub type Plan {
+  pub readonly title: Text,
+  pub readonly yarns: List<Yarn>,
+  pub readonly warps: List<Warp>,
+  pub readonly refusals: List<Refusal>,
+  pub readonly order: List<order.Line>,
 }
+  claim order.is_order_for(@order, @warps, @yarns)
 
 // A name that's left out matches every job.
 pub fn is_selected(job: Job, piece: Text?, weaver: Text?) -> Bool {
@@ -22,11 +25,47 @@ fn matches(name: Str, wanted: Text?) -> Bool {
   unicode.name_key(typed) == unicode.name_key(name)
 }
 
+// What these jobs would take if each filled its loom.
+spec fn most_cm(jobs: [Job]) -> Int {
+  jobs.sum(job => job.weaver.capacity() * job.thread_cm() * job.copies)
+}
+
 pub fn Plan.new(design: Design) -> Plan {
+  claim if fails { most_cm(design.jobs) > 1 << 56 }
   claim if succeeds { result.warps.size + result.refusals.size == design.jobs.size }
+  claim if succeeds {
+    result.title == design.title and result.yarns == design.yarns
+  }
+
+  // Each job that can be made has a warp, and each other has a refusal, once and in order.
+  claim if succeeds {
+    result.warps.map(warp => warp.job) == design.jobs.filter(job => can_make(design.warp, job))
+  }
+
+  claim if succeeds {
+    result.refusals.map(refusal => refusal.job)
+      == design.jobs.filter(job => not can_make(design.warp, job))
+  }
+
+  // Each of those is right for its own job.
+  claim if succeeds {
+    every warp in result.warps { fitting.is_right_warp(warp, design.warp) }
+  }
+
+  claim if succeeds {
+    every refusal in result.refusals { fitting.has_right_offers(refusal, design.warp) }
+  }
+
+  claim if succeeds and bands.is_mirrored(design.warp) {
+    every warp in result.warps { warp.threads.reversed() == warp.threads }
+  }
 
   var warps = List<Warp>(), refusals = List<Refusal>()
-  for job in design.jobs {
+  for at, job in design.jobs {
+    invariant every color in 0..design.yarns.size {
+      order.cm_needed(warps, color) <= most_cm(design.jobs[..at])
+    }
+
     match fitting.fit(design.warp, job) {
       :fits(warp) => warps.push(warp)
       :refused(refusal) => refusals.push(refusal)
