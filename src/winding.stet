@@ -17,6 +17,8 @@ pub fn steps(threads: [Color], interval: Count) -> List<Step> {
     has_right_color(step, threads) and has_right_checkpoint(step, threads.size, interval)
   }
 
+  claim every step in result { is_whole(step, threads) }
+
   var all = List<Step>(), wound: Size = 0
   while wound < threads.size {
     step = next_step(threads, wound, interval)
@@ -43,10 +45,16 @@ spec fn has_right_checkpoint(step: Step, size: Int, interval: Count) -> Bool {
   }
 }
 
+// Only a checkpoint splits a run of one color.
+spec fn is_whole(step: Step, threads: [Color]) -> Bool {
+  step.checkpoint is not none or (threads.get(step.total) is some(next) and next != step.color)
+}
+
 fn next_step(threads: [Color], wound: Size, interval: Count) -> Step {
   require wound < threads.size
   claim result.total == wound + result.count
   claim has_right_color(result, threads) and has_right_checkpoint(result, threads.size, interval)
+  claim is_whole(result, threads)
 
   number = wound / interval + 1
   due = min(number * interval, threads.size)
