@@ -1,5 +1,8 @@
 // These tests run the real main on a simulated machine.
 import server/scenarios { CommandResult, run_command }
+import ./drawn
+import ./read_screen
+import ./recount { Expected }
 import ./samples { design_text }
 
 fn with_tool(scene: fn()) {
@@ -184,4 +187,57 @@ test "whatever fails, the booklet is the old one or the new one" with scenarios 
 test "two runs that write one booklet don't mix their pages" with scenarios {
   command = "booklet belt.warp --piece belt --out out.html --weaver"
   with_tool(() => scenarios.check_concurrent("{command} Ana", "{command} Rosa"))
+}
+
+// The rest take drawn designs from the text of a file to what's printed, and compare that with a
+// model. To see the file for a seed that fails, put `trace(design.file())` in `with_design`.
+
+fn with_design(design: drawn.Design, scene: fn()) {
+  scenarios.run(main, autostart: false, files: [("drawn.warp", design.file())], scene)
+}
+
+// Returns what a command prints. Every command reports the same refusals.
+fn run_drawn(command: Str, expected: Expected, options: Str = "") -> Text {
+  outcome = run_command("{command} drawn.warp {options}")
+  expect outcome.stderr == expected.refusals.map(line => "warp: {line}\n").join("")
+  expect outcome.exit_code == if expected.refusals.is_empty() { 0 } else { 1 }
+  outcome.stdout
+}
+
+fn check_fit(design: drawn.Design) {
+  expected = Expected(design, design.jobs())
+  printed = run_drawn("fit", expected)
+  if expected.made.is_empty() {
+    expect printed == ""
+    return
+  }
+
+  lines = printed.lines()
+  expect lines[..2] == [design.title, ""]
+  expected.check_overview(read_screen.table(lines[2..]))
+}
+
+test "a drawn design's widths are fitted or refused as the model says" (seed: Int) with scenarios {
+  design = drawn.draw(seed)
+  with_design(design, () => check_fit(design))
+}
+
+test "each width in a drawn design's refusals is accepted when it's typed back" (seed: Int)
+    with scenarios {
+  design = drawn.draw(seed)
+  with_design(design, () => {
+    for job in design.jobs() {
+      scenarios.write_file("drawn.warp", drawn.Design { ..design, makes: [job] }.file())
+      for offer in read_screen.offers(run_command("fit drawn.warp").stderr) {
+        piece = drawn.Piece { ..job.piece, width: offer.width, tolerance: 0 }
+        retry = drawn.Design { ..design, pieces: [piece], makes: [drawn.Job { ..job, piece }] }
+        scenarios.write_file("drawn.warp", retry.file())
+        outcome = run_command("fit drawn.warp")
+        expect outcome.exit_code == 0
+        cells = read_screen.table(outcome.stdout.lines()[3..])[0].cells
+        expect cells[4] == "{drawn.decimal(offer.width)} cm"
+        if job.weaver.density <= 100_00 { expect cells[3] == "{offer.threads}" }
+      }
+    }
+  })
 }
