@@ -35,7 +35,12 @@ pub fn Design.jobs(self) -> List<Job> {
 
 pub fn Job.label(self) -> Text { "{@piece.name} by {@weaver.name}" }
 
-// Returns a whole number near `top / bottom`, with a half going up.
+// The piece's length, its take-up and the waste, rounded up to a centimeter.
+pub fn Job.thread_cm(self) -> Int {
+  (@piece.length * 100 + @piece.length * @piece.takeup + @weaver.waste * 100).ceil_div(10_000)
+}
+
+// Returns the whole number nearest to `top / bottom`, with a half going up.
 fn rounded(top: Int, bottom: Int) -> Int {
   top / bottom + if top % bottom * 2 >= bottom { 1 } else { 0 }
 }

@@ -241,3 +241,28 @@ test "each width in a drawn design's refusals is accepted when it's typed back" 
     }
   })
 }
+
+fn check_sheets_and_order(expected: Expected, options: Str = "") {
+  warps = expected.wind(read_screen.sheets(run_drawn("sheets", expected, options)))
+  expected.check_order(read_screen.order(run_drawn("order", expected, options)), warps)
+}
+
+test "a drawn design's sheets wind its warps, and its order is for what they wind" (seed: Int)
+    with scenarios {
+  design = drawn.draw(seed)
+  with_design(design, () => check_sheets_and_order(Expected(design, design.jobs())))
+}
+
+test "--piece and --weaver give the sheets and the order for just those warps" (seed: Int)
+    with scenarios {
+  design = drawn.draw(seed)
+  jobs = design.jobs()
+  drawn.Job { piece, weaver, .. } = jobs[jobs.size - 1]
+  by_piece = "--piece '{piece.name.upper_ascii()}'"
+  by_weaver = "--weaver '{weaver.name.lower_ascii()}'"
+  with_design(design, () => {
+    check_sheets_and_order(Expected(design, jobs.filter(job => job.piece == piece)), by_piece)
+    check_sheets_and_order(Expected(design, jobs.filter(job => job.weaver == weaver)), by_weaver)
+    check_sheets_and_order(Expected(design, jobs.last_items(1)), "{by_piece} {by_weaver}")
+  })
+}

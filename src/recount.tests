@@ -2,7 +2,10 @@
 import ./drawn { Design, Job, decimal }
 
 // A table's row, whether it was read from the terminal or from the booklet. It has no empty cells.
-pub data Row { cells: List<Text> }
+pub data Row { cells: List<Text>, has_rule_below: Bool = false }
+
+// A winding sheet or the yarn order.
+pub data Page { title: Text, above: List<Text>, rows: List<Row>, below: List<Text> }
 
 fn cm(hundredths: Int) -> Text { "{decimal(hundredths)} cm" }
 
@@ -69,3 +72,114 @@ pub fn Expected.check_overview(self, rows: [Row]) {
     ]
   }
 }
+
+// Winds each sheet, and returns the color of each thread of each warp.
+pub fn Expected.wind(self, sheets: [Page]) -> List<List<Int>> {
+  expect sheets.size == @made.size
+  var warps = List<List<Int>>()
+  for at, Made { job, size } in @made {
+    sheet = sheets[at]
+    warp = @follow_steps(sheet.rows, job.weaver.checkpoint, size)
+    expect warp.size == size and drawn.all_warps(@design.warp).has(warp)
+    if @design.warp is [:mirror(_, _)] { expect warp == warp.reversed() }
+    expect sheet.title == "{@design.title}: {job.label()}"
+    expect sheet.above == instructions(job, warp)
+    expect sheet.below == [@final_count(warp)]
+    warps.push(warp)
+  }
+
+  warps
+}
+
+fn Expected.color_named(self, name: Str) -> Int {
+  @design.yarns.find_where(yarn => yarn.name == name) else panic("no yarn is named {name}")
+}
+
+fn Expected.follow_steps(self, rows: [Row], interval: Int, size: Int) -> List<Int> {
+  expect rows[0].cells == ["Wind", "Yarn", "From", "To", "Checkpoint"]
+  var wound = List<Int>(), ties = 0
+  for row in rows[1..] {
+    count = row.cells[0].to_int() else panic("a step begins with a count")
+    color = @color_named(row.cells[1])
+    before = wound.size
+    expect count > 0
+    expect before % interval == 0 or wound.last() != color  // Only a checkpoint splits a stripe.
+    wound.grow_by(count, color)
+    expect row.cells[2..4] == ["{before + 1}", "{wound.size}"]
+
+    is_checkpoint = wound.size % interval == 0 or wound.size == size
+    expect row.has_rule_below == is_checkpoint
+    if is_checkpoint {
+      ties += 1
+      expect row.cells[4..] == ["tie {ties}: {wound.size} wound"]
+    } else {
+      expect row.cells.size == 4
+    }
+  }
+
+  expect ties == size.ceil_div(interval)
+  wound
+}
+
+fn instructions(job: Job, warp: [Int]) -> List<Text> {
+  warps = if job.copies == 1 { "1 warp" } else { "{job.copies} warps" }
+  width = cm(job.weaver.width_of(warp.size))
+  var lines: List<Text> = [
+    "Wind {warps} of {threads(warp.size)}, with each thread {job.thread_cm()} cm long.",
+    "At {decimal(job.weaver.density)} threads/cm it weaves {width} wide ({cm(job.piece.width)} asked for).",
+    "Tie a counting cord at each checkpoint, every {threads(job.weaver.checkpoint)}.",
+  ]
+
+  if warp == warp.reversed() {
+    left = (warp.size + 1) / 2
+    right = warp.size + 1 - left
+    center = if left == right { "thread {left}" } else { "between threads {left} and {right}" }
+    lines.push("It reads the same from both edges. The center is {center}.")
+  }
+
+  lines
+}
+
+fn Expected.final_count(self, warp: [Int]) -> Text {
+  counts =
+    warp.sorted().chunks_by(color => color).map(run => "{run.size} {@design.yarns[run[0]].name}")
+  "Final count: {counts.join(" + ")} = {threads(warp.size)}."
+}
+
+// Adds up the warps that were wound from the sheets, a thread at a time.
+pub fn Expected.check_order(self, order: Page, warps: [List<Int>]) {
+  var used_cm = List.filled(@design.yarns.size, 0)
+  for at, Made { job, .. } in @made {
+    for color in warps[at] { used_cm[color] += job.copies * job.thread_cm() }
+  }
+
+  var lines: List<List<Text>> = [["Yarn", "Length", "Weight", "Buy", "Left over"]]
+  for color, yarn in @design.yarns {
+    if used_cm[color] == 0 { continue }
+    grams = (used_cm[color] * 1000).ceil_div(yarn.meters_per_kg * 100)
+    cones = (used_cm[color] * 1000).ceil_div(yarn.meters_per_kg * 100 * yarn.cone_grams)
+    lines.push([
+      yarn.name,
+      "{used_cm[color].ceil_div(100).with_commas()} m",
+      "{grams.with_commas()} g",
+      "{cones.with_commas()} × {yarn.cone_grams.with_commas()} g",
+      "{(cones * yarn.cone_grams - grams).with_commas()} g",
+    ])
+  }
+
+  expect order.title == "{@design.title}: yarn order" and order.above.is_empty()
+  expect order.rows.map(row => row.cells) == lines
+  expect order.below == @order_notes()
+}
+
+fn Expected.order_notes(self) -> List<Text> {
+  var notes: List<Text> = ["This is warp yarn only, with take-up and loom waste. Weft is extra."]
+  if not @made.is_empty() { notes.push("For: {listed(@made.map(made => made.job))}.") }
+  if not @refused.is_empty() {
+    notes.push("NOT INCLUDED, as the width was refused: {listed(@refused)}.")
+  }
+
+  notes
+}
+
+fn listed(jobs: [Job]) -> Text { jobs.map(job => "{job.copies} × {job.label()}").join(", ") }
