@@ -1,6 +1,7 @@
 // These tests run the real main on a simulated machine.
 import server/scenarios { CommandResult, run_command }
 import ./drawn
+import ./read_booklet
 import ./read_screen
 import ./recount { Expected }
 import ./samples { design_text }
@@ -264,5 +265,16 @@ test "--piece and --weaver give the sheets and the order for just those warps" (
     check_sheets_and_order(Expected(design, jobs.filter(job => job.piece == piece)), by_piece)
     check_sheets_and_order(Expected(design, jobs.filter(job => job.weaver == weaver)), by_weaver)
     check_sheets_and_order(Expected(design, jobs.last_items(1)), "{by_piece} {by_weaver}")
+  })
+}
+
+test "a drawn design's booklet winds the same warps, and draws each thread in its color" (seed: Int)
+    with scenarios {
+  design = drawn.draw(seed)
+  expected = Expected(design, design.jobs())
+  with_design(design, () => {
+    expect run_drawn("booklet", expected, "--out out.html") == ""
+    warps = expected.check_booklet(read_booklet.read(saved_booklet()))
+    expect warps == expected.wind(read_screen.sheets(run_drawn("sheets", expected)))
   })
 }

@@ -1,5 +1,6 @@
 // Checks what the program printed for a drawn design, as a careful weaver would.
 import ./drawn { Design, Job, decimal }
+import ./read_booklet { Booklet, Section }
 
 // A table's row, whether it was read from the terminal or from the booklet. It has no empty cells.
 pub data Row { cells: List<Text>, has_rule_below: Bool = false }
@@ -183,3 +184,48 @@ fn Expected.order_notes(self) -> List<Text> {
 }
 
 fn listed(jobs: [Job]) -> Text { jobs.map(job => "{job.copies} × {job.label()}").join(", ") }
+
+pub fn Made.caption(self) -> Text {
+  "{@job.label()}: {threads(@size)}, {cm(@job.weaver.width_of(@size))}"
+}
+
+fn Made.exact_width(self) -> F64 { F64(@size) / F64(@job.weaver.density) }
+
+// Recounts all that a booklet says and draws, and returns the warps that its sheets wind.
+pub fn Expected.check_booklet(self, booklet: Booklet) -> List<List<Int>> {
+  Booklet { cover, sheets, order } = booklet
+  warps = @wind(sheets.map(sheet => sheet.page))
+  @check_order(order.page, warps)
+  @check_swatches(order, name_column: 0)
+
+  expect cover.page.title == @design.title
+  expect cover.page.above == @refusals and cover.page.below.is_empty()
+  @check_overview(cover.page.rows)
+  expect cover.captions == @made.map(made => made.caption())
+  expect cover.pictures.size == @made.size
+
+  for at, made in @made {
+    @check_swatches(sheets[at], name_column: 1)
+    [full] = sheets[at].pictures else panic("a sheet has one picture")
+    scaled = cover.pictures[at]
+    colors = warps[at].map(color => @design.yarns[color].hex)
+    expect full.colors == colors and scaled.colors == colors
+    expect full.label == made.job.label() and scaled.label == made.job.label()
+
+    // The cover's pictures share one scale, which is written to two decimal places.
+    widest = @made.max_by(other => other.exact_width()) else panic("there's this one")
+    expect (scaled.percent_of_page - 100.0 * made.exact_width() / widest.exact_width()).abs()
+      < 0.0051
+    expect full.percent_of_page == 100.0
+  }
+
+  warps
+}
+
+// Each row has the color of the yarn that it names.
+fn Expected.check_swatches(self, section: Section, name_column: Int) {
+  for at in 1..section.page.rows.size {
+    yarn = @design.yarns[@color_named(section.page.rows[at].cells[name_column])]
+    expect section.swatches[at] == [yarn.hex]
+  }
+}
