@@ -278,3 +278,25 @@ test "a drawn design's booklet winds the same warps, and draws each thread in it
     expect warps == expected.wind(read_screen.sheets(run_drawn("sheets", expected)))
   })
 }
+
+type Columns = Int where 1 <= it <= 30
+
+test "a drawn design's previews blend the threads that its sheets wind" (
+  seed: Int,
+  columns: Columns,
+) with scenarios {
+  design = drawn.draw(seed)
+  expected = Expected(design, design.jobs())
+  with_design(design, () => {
+    var pictures = List<Text>()
+    for at, warp in expected.wind(read_screen.sheets(run_drawn("sheets", expected))) {
+      cells = expected.pixels(warp, 2 * columns)
+        .chunks(2)
+        .map(pair => "\u{1b}[38;2;{pair[0]};48;2;{pair[1]}m▌")
+      row = "{cells.join("")}\u{1b}[0m\n"
+      pictures.push("{expected.made[at].caption()}\n{row.repeat(5)}")
+    }
+
+    expect run_drawn("preview", expected, "--columns {columns}") == pictures.join("\n")
+  })
+}

@@ -229,3 +229,16 @@ fn Expected.check_swatches(self, section: Section, name_column: Int) {
     expect section.swatches[at] == [yarn.hex]
   }
 }
+
+// Cuts each thread into as many slivers as there are pixels, and averages each pixel's slivers.
+pub fn Expected.pixels(self, warp: [Int], count: Int) -> List<Text> {
+  slivers = warp.flat_map(color => List.filled(count, color))
+  yarns = @design.yarns.map(
+    yarn => [1, 3, 5].map(at => yarn.hex[at..at + 2].parse_digits(16) else panic("a color is hex"))
+  )
+  slivers.chunks(warp.size).map(
+    pixel => [0, 1, 2]
+      .map(channel => "{pixel.sum(color => Int(yarns[color][channel])) / warp.size}")
+      .join(";")
+  )
+}
