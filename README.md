@@ -62,7 +62,13 @@ Declare a name before you use it, and put it in quotes if it has spaces. The war
 | `mirror { … } around 1 crudo` | The same, with a center that's wound once. It can be a stripe, a mirror, or a repeat of one. |
 | `fixed { … }` | Bands that must never change. A range inside them is an error. |
 
-The program takes the workable thread count that's nearest to the piece's width, and stretches every range by about the same fraction to reach it.
+## How the stretch is shared
+The width comes first. The program takes the workable thread count that's nearest to the piece's width, even if another within the tolerance would look more even. Then, of the layouts with exactly that count, it takes the most even:
+1. It finds the one fraction by which every range would stretch to make the whole threads that fit in the piece's width, if stripes and repeats could come in parts. That gives each range an ideal count.
+2. A range's penalty is the square of its distance from that ideal, divided by the range's size, which is 20 for `20..40`. A stripe's penalty counts each time that the stripe is wound. A repeat's counts each time that the whole repeat is wound, times the threads in one turn of it.
+3. The layout with the least total penalty wins.
+
+The most even layout can still be far from even, if few make that count. At 20 threads/cm, `mirror { fixed { 12 b } repeat 2..20 { 6..60 a 4 b } }` gives 11 repeats of 15 a for 22.1 cm, and 4 repeats of 49 a for 22.4 cm. A range outside the repeat can take up the odd threads: with `around 1..40 a`, those become 8 repeats of 21, and 8 of 22. Look at the preview before you wind.
 
 ## What's proved, and what's tested
 These are proved for every design, once it has been read:

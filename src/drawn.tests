@@ -54,7 +54,7 @@ pub fn all_warps(bands: [Band]) -> List<List<Int>> {
   first.warps().flat_map(left => rests.map(right => left + right))
 }
 
-fn Range.counts(self) -> List<Int> { List.filled_by(@most - @least + 1, at => @least + at) }
+pub fn Range.counts(self) -> List<Int> { List.filled_by(@most - @least + 1, at => @least + at) }
 
 fn Band.warps(self) -> List<List<Int>> {
   match self {

@@ -1,6 +1,7 @@
 // These tests run the real main on a simulated machine.
 import server/scenarios { CommandResult, run_command }
 import ./drawn
+import ./evenness
 import ./read_booklet
 import ./read_screen
 import ./recount { Expected }
@@ -299,4 +300,48 @@ test "a drawn design's previews blend the threads that its sheets wind" (
 
     expect run_drawn("preview", expected, "--columns {columns}") == pictures.join("\n")
   })
+}
+
+// Returns the warps that the design's sheets wind.
+fn check_evenness(design: drawn.Design) -> List<List<Int>> {
+  expected = Expected(design, design.jobs())
+  warps = expected.wind(read_screen.sheets(run_drawn("sheets", expected)))
+  for at, warp in warps { evenness.check(warp, design.warp, expected.made[at].job) }
+  warps
+}
+
+test "a drawn design's warps are the most even that have their thread counts" (seed: Int)
+    with scenarios {
+  design = drawn.draw(seed)
+  with_design(design, () => { _ = check_evenness(design) })
+}
+
+fn stripe(least: Int, most: Int, color: Int) -> drawn.Band {
+  :stripe(drawn.Range { least, most }, color)
+}
+
+// This is README.md's `mirror { fixed { 12 b } repeat 2..20 { 6..60 a 4 b } }`, at 20 threads/cm.
+fn wide_ranges(width: Int) -> drawn.Design {
+  waves = drawn.Band.repeat(drawn.Range { least: 2, most: 20 }, [stripe(6, 60, 0), stripe(4, 4, 1)])
+  drawn.Design {
+    ..drawn.draw(0),
+    warp: [:mirror([:fixed([stripe(12, 12, 1)]), waves], [])],
+    weavers: [drawn.Weaver { name: "Ana", density: 20_00, loom: 75_00, waste: 0, checkpoint: 40 }],
+    pieces: [drawn.Piece { name: "scarf", width, tolerance: 50, length: 170_00, takeup: 0 }],
+    makes: [],
+  }
+}
+
+test "the nearest count comes before evenness, so close widths can look unalike" with scenarios {
+  (width, repeats, threads) = each((22_10, 11, 15), (22_40, 4, 49))
+  design = wide_ranges(width)
+  with_design(design, () => {
+    stripes = check_evenness(design)[0].chunks_by(color => color).filter(run => run[0] == 0)
+    expect stripes.map(run => Int(run.size)) == List.filled(2 * repeats, threads)
+  })
+}
+
+test "wide ranges are shared most evenly, from the narrowest warp to a full loom" with scenarios {
+  design = wide_ranges(each(3_20, 6_00, 12_03, 18_00, 24_00, 37_20, 48_00, 61_17, 73_20))
+  with_design(design, () => { expect check_evenness(design).size == 1 })
 }

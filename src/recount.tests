@@ -11,7 +11,7 @@ pub data Page { title: Text, above: List<Text>, rows: List<Row>, below: List<Tex
 fn cm(hundredths: Int) -> Text { "{decimal(hundredths)} cm" }
 
 fn threads(count: Int) -> Text {
-  if count == 1 { "1 thread" } else { "{count} threads" }
+  if count == 1 { "1 thread" } else { "{count.with_commas()} threads" }
 }
 
 // A job that can be made, and how many threads it should have.
