@@ -3,27 +3,30 @@ set -eu
 # Runs the built program, $PROGRAM, on the example and on the largest loom, and recounts its sheets.
 example="$(dirname "$0")/../examples/atitlan.warp"
 
-# Winds a printed sheet, and checks its totals, its checkpoints and its symmetry.
+# Winds a printed sheet, and checks its totals, its checkpoints and its symmetry. It takes the
+# thread count, and the threads between checkpoints.
 recount() {
-  awk -v expected="$1" '
+  awk -v expected="$1" -v interval="$2" '
     function fail(why) { print "line " NR ": " why; failed = 1; exit 1 }
     $1 ~ /^[0-9]+$/ {
       if ($3 != wound + 1) fail("wrong first thread")
       for (i = 0; i < $1; i++) thread[++wound] = $2
       if ($4 != wound) fail("wrong running total")
       if ($5 == "tie" && ($6 != ++ties ":" || $7 != wound)) fail("wrong checkpoint")
+      if (($5 == "tie") != (wound % interval == 0 || wound == expected)) fail("misplaced checkpoint")
     }
     END {
       if (failed) exit 1
       if (wound != expected) fail("wound " wound " threads, not " expected)
+      if (ties != int((expected + interval - 1) / interval)) fail("skipped a checkpoint")
       for (i = 1; i <= wound; i++) if (thread[i] != thread[wound + 1 - i]) fail("not mirrored")
     }' sheet
 }
 
 "$PROGRAM" sheets "$example" --piece shawl --weaver Ixchel > sheet
-recount 1560
+recount 1560 60
 "$PROGRAM" sheets "$example" --piece scarf --weaver Catarina > sheet
-recount 362
+recount 362 40
 "$PROGRAM" booklet "$example" --out atitlan.html
 test "$(grep -c '<h2>' atitlan.html)" = 7
 
@@ -32,6 +35,13 @@ code=0
 "$PROGRAM" fit refused.warp > out 2> err || code=$?
 test "$code" = 1
 grep -qF 'The nearest workable width is 49.94 cm (824 threads).' err
+
+# Sheets that were lost aren't reported as written.
+if [ -w /dev/full ]; then
+  code=0
+  "$PROGRAM" sheets "$example" > /dev/full 2> err || code=$?
+  test "$code" = 3
+fi
 
 cat > largest.warp <<'END'
 design Largest
@@ -43,9 +53,21 @@ warp { mirror { repeat 1..100000 { 1..9 red  1..9 blue }  1..100 red } around 2 
 make 100000 sail by Mill
 END
 "$PROGRAM" sheets largest.warp > sheet
-recount 100000
+recount 100000 1
 for command in fit order preview; do "$PROGRAM" "$command" largest.warp > out; done
 "$PROGRAM" booklet largest.warp --out largest.html
+
+# The booklet has the sheet's steps, and both of its pictures show the threads that those wind.
+awk '$1 ~ /^[0-9]+$/ { $1 = $1; print }' sheet > steps
+sed -n '/class="steps"/,/Final count/s/<[^>]*>/ /gp' largest.html |
+  awk '$1 ~ /^[0-9]+$/ { $1 = $1; print }' | cmp - steps
+awk '{ for (i = 0; i < $1; i++) print ($2 == "red" ? "#ff0000" : "#0000ff") }' steps > wound
+grep -F 'viewBox="0 0 100000 1"' largest.html | tr '<' '\n' | awk -F"'" '
+  /^rect / {
+    if ($2 != drawn % 100000) print "misplaced"
+    for (i = 0; i < $4; i++) { print $8; drawn++ }
+  }' > drawn
+cat wound wound | cmp - drawn
 
 # A total that's too large to count is refused, and doesn't wrap around.
 for number in $(seq 60); do
