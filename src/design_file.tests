@@ -43,6 +43,22 @@ test "a mistake in a field is named" {
     == "5: a loom has to hold from 1 to 100000 threads"
 }
 
+// A guess at any of these would give a wrong warp or a short order.
+test "a field that's required is never filled in" {
+  field = each(
+    "color #cc0000",
+    "runs 1000 m/kg",
+    "cone 10 g",
+    "density 5 threads/cm",
+    "loom 20 cm",
+    "waste 35 cm",
+    "width 3 cm",
+    "length 150 cm",
+    "takeup 10%",
+  )
+  expect problem_with(field, "").contains("needs something like `{field.cut(' ').0} ")
+}
+
 test "a mistake in a statement is named" {
   expect problem("") == "1: the file has no `design` line"
   expect problem("design x") == "1: the file has no `warp`"
@@ -51,6 +67,7 @@ test "a mistake in a statement is named" {
   expect problem_with("Rosa", "ANA") == "5: there's already a weaver named ANA"
   expect problem(design_text + `warp { 1 rojo }`) == "9: a file has only one `warp`"
   expect problem(design_text + "}") == "9: expected design, yarn, weaver, piece, warp or make"
+  expect problem(design_text + "make 1 belt Ana") == "9: expected `by` and a weaver"
   expect problem(design_text + "make 1 belt by Eva") == "9: no weaver named Eva is declared above"
   expect problem(design_text + "make 1 belt by Ana make 2 belt by Ana")
     == "9: belt by Ana is already listed"
