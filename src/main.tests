@@ -345,3 +345,11 @@ test "wide ranges are shared most evenly, from the narrowest warp to a full loom
   design = wide_ranges(each(3_20, 6_00, 12_03, 18_00, 24_00, 37_20, 48_00, 61_17, 73_20))
   with_design(design, () => { expect check_evenness(design).size == 1 })
 }
+
+// A drawn design seldom has many layouts of one size, and only those show a slip in the fraction.
+test "a repeat and a center share the stretch most evenly, at every thread count" with scenarios {
+  waves = drawn.Band.repeat(drawn.Range { least: 1, most: 6 }, [stripe(1, 9, 0), stripe(1, 1, 1)])
+  threads = each(5..=140)
+  design = drawn.Design { ..wide_ranges(threads * 5), warp: [:mirror([waves], [stripe(1, 20, 2)])] }
+  with_design(design, () => { expect check_evenness(design)[0].size == threads })
+}
