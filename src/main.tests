@@ -346,7 +346,7 @@ test "wide ranges are shared most evenly, from the narrowest warp to a full loom
   with_design(design, () => { expect check_evenness(design).size == 1 })
 }
 
-// A drawn design seldom has many layouts of one size, and only those show a slip in the fraction.
+// A drawn design seldom has many layouts of one size to choose among.
 test "a repeat and a center share the stretch most evenly, at every thread count" with scenarios {
   waves = drawn.Band.repeat(drawn.Range { least: 1, most: 6 }, [stripe(1, 9, 0), stripe(1, 1, 1)])
   threads = each(5..=140)

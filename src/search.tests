@@ -42,3 +42,13 @@ test "a repeat grows in number and in width together" {
   band = Band.repeat(Span { least: 2, most: 10 }, :pair(stripe(0, 1, 9), stripe(1, 1, 1)))
   expect stripe_sizes(band, 36) == [5, 1, 5, 1, 5, 1, 5, 1, 5, 1, 5, 1]
 }
+
+// Once the thread count is set, a small slip in the fraction seldom changes which layout wins.
+test "the even stretch is the fraction that makes the wanted threads" {
+  waves = Band.repeat(Span { least: 2, most: 6 }, :pair(stripe(0, 1, 9), stripe(1, 1, 1)))
+  band = Band.mirror(waves, stripe(2, 4, 24))
+
+  // A quarter of the way, that's 2 × 3 × (3 + 1) + 9 threads. The band makes from 12 to 144.
+  (wanted, fraction) = each((5, 0.0), (12, 0.0), (33, 0.25), (62, 0.5), (144, 1.0), (999, 1.0))
+  expect (even_stretch(band, wanted) - fraction).abs() < 1e-9
+}
