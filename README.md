@@ -71,14 +71,26 @@ The width comes first. The program takes the workable thread count that's neares
 The most even layout can still be far from even, if few make that count. At 20 threads/cm, `mirror { fixed { 12 b } repeat 2..20 { 6..60 a 4 b } }` gives 11 repeats of 15 a for 22.1 cm, and 4 repeats of 49 a for 22.4 cm. A range outside the repeat can take up the odd threads: with `around 1..40 a`, those become 8 repeats of 21, and 8 of 22. Look at the preview before you wind.
 
 ## What's proved, and what's tested
-These are proved for every design, once it has been read:
-- A warp has the design's stripes in order, each within its range, and they add up exactly to its thread count.
+The proofs start from a design that has been read, with its jobs chosen by `--piece` and `--weaver`. They stop at the numbers, before those are put into words, tables and pictures. These are proved for every design:
+- Each job gets one warp or one refusal, in the order of the jobs. It gets a warp exactly when some stretching of the bands fits the weaver's loom and is within the piece's tolerance, with the width rounded to 0.01 cm.
+- A warp has the design's stripes in order, each within its range, and they add up exactly to its thread count. It fits the loom, and is within the tolerance.
+- No workable thread count is nearer to the piece's width than the one that's taken. A tie goes to the narrower.
 - A band with no ranges has the same threads at every width, and a mirrored band or warp reads the same from both edges.
-- A warp fits the weaver's loom. Its width, rounded to 0.01 cm, is within the piece's tolerance.
-- A width is refused only if no stretching of the bands would do. The thread counts offered instead can be wound, and none that can is nearer.
-- A sheet's steps give each thread its color and add up to the thread count. Each running total is right, and no checkpoint is skipped or misnumbered.
-- The order has enough cones of each color for the warps that fit, and one fewer wouldn't be enough.
+- The thread counts that a refusal offers can be wound, and none that can is nearer on its side of the width.
+- If the same weaver asks for an offered width, it's accepted at any tolerance, and comes out that wide. Up to 100 threads/cm it has the offered thread count too. Above that, several counts round to one width.
+- A warp's steps give each thread its color and add up to the thread count. Each running total is right, no checkpoint is skipped or misnumbered, and only a checkpoint splits a stripe.
+- The order is for just the warps that fit, counting every copy, with take-up and waste. It has enough cones of each yarn, and one fewer wouldn't be enough. Its meters and grams are rounded up by less than one, and what's left over is the rest of the cones' weight.
+- An order is refused as too large to count only if the jobs could take over 2^56 cm of yarn.
 
-That a `fixed` band has no range, and that a mirror's center is symmetric, is checked each time a file is read. Overflow and indexes are checked as the program runs.
+That a `fixed` band has no range, and that a mirror's center is symmetric, is checked each time a file is read. Overflow and indexes are checked as the program runs, so the proofs don't rule out a crash.
 
-These are only tested: reading the file, passing each fitted warp on to its sheet and the order, choosing the nearest count within the tolerance, sharing the stretch evenly, the printed words and tables, the previews, and saving the booklet whole or not at all. The booklet's page layout hasn't been tried in a browser.
+The rest is only tested. Most of those tests write small random designs as files, run the commands, and compare what comes out with a slow model that lists every possible warp:
+- Reading the file, choosing jobs by `--piece` and `--weaver`, the words of a refusal, and typing an offered width back into the file.
+- The printed sheets. The tests wind each one, step by step, and recount the printed order from what they wound.
+- The booklet's steps, order and refusals, which are recounted in the same way, and the color of every thread in its pictures and of every swatch.
+- The colors of the terminal's previews.
+- That the most even layout is taken, by the rule above.
+
+Examples test the messages for mistakes in a file, and that a booklet never replaces its design. A simulation with crashes and a failing disk tests that it's saved whole or not at all. test/run.sh runs the built program, and recounts a sheet and a booklet of 100,000 threads.
+
+The booklet's page layout hasn't been tried in a browser. The tests read its HTML, and not its style sheet.
