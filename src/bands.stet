@@ -131,6 +131,7 @@ pub proof fn mirrored_bands_read_the_same_from_both_edges(band: Band, layout: La
   require is_mirrored(band), follows(layout, band)
   claim threads_of(layout).reversed() == threads_of(layout)
 
+  // The induction ends at a stripe, which is one thread repeated.
   if layout is :stripe(color, threads) { repeating_keeps_symmetry([color], threads) }
   if band is :repeat(_, inner) and layout is :repeat(times, body) {
     mirrored_bands_read_the_same_from_both_edges(inner, body)

@@ -203,6 +203,8 @@ fn repeat_choices(span: Span, bodies: [Choice?], stretch: F64, limit: Count) -> 
   for times in span.least..span.most + 1 {
     for width in 0..min(bodies.size, limit / times + 1) {
       invariant every fewer in span.least..times { has_multiples(choices, bodies, fewer, limit) }
+
+      // This pass has filed each narrower body, repeated this many times.
       invariant every done in 0..width {
         if has_choice(bodies, done) { has_choice(choices, times * done) }
       }
