@@ -3,6 +3,7 @@
 ## Open questions about the spec
 - **Is a fixed band fixed in threads or in centimeters?** Here it's threads, as a tied jaspe band is. So it comes out narrower for a weaver who sets her threads closer.
 - **What are "the weaver's limits"?** Here they're the width of her loom and the range of each band that stretches. A piece also has a tolerance, since whole threads seldom make a width exactly.
+- **Should an even look count for more than the nearest width?** Here it doesn't, so two close widths can have very different repeats. README.md has an example.
 - **Does one refused width stop the rest?** Here it doesn't. The other sheets are written, and the yarn order names what it leaves out.
 - **Do several pieces share one long warp?** Here each has its own, as on a backstrap loom, so loom waste is counted for each.
 - **Which language and units do the members read?** Here the sheets are in English and metric, and count single threads, not pairs. Names can be in any language.
