@@ -80,3 +80,8 @@ test "a damaged file is read or refused, without a panic" (position: u16, new_by
   if new_byte is some(byte) { bytes[at] = byte } else { bytes.truncate(at) }
   _ = problem(bytes.utf8_lossy())
 }
+
+test "a comment doesn't hide the `make` lines in a file whose lines end in CR" {
+  text = (design_text + "// for March\nmake 60 belt by Ana\n").replace("\n", "\r")
+  expect parse(text).jobs.map(job => "{job.copies} {job.label()}") == ["60 belt by Ana"]
+}
