@@ -1,3 +1,5 @@
+import random
+import ./drawn
 import ./samples { design_text }
 
 fn problem(text: Str) -> Text {
@@ -84,4 +86,36 @@ test "a damaged file is read or refused, without a panic" (position: u16, new_by
 test "a comment doesn't hide the `make` lines in a file whose lines end in CR" {
   text = (design_text + "// for March\nmake 60 belt by Ana\n").replace("\n", "\r")
   expect parse(text).jobs.map(job => "{job.copies} {job.label()}") == ["60 belt by Ana"]
+}
+
+// All that Unicode says must end a line.
+const line_ends: List<Text> = [
+  "\n",
+  "\r\n",
+  "\r",
+  "\u{b}",
+  "\u{c}",
+  "\u{85}",
+  "\u{2028}",
+  "\u{2029}",
+]
+
+test "comments and line breaks never change a drawn design" (seed: Int) {
+  plain = drawn.draw(seed).file()
+  comments = ["", "//", "// 4 añil", `// the "lake } … make 2`]
+  var rng = random.new(seed), commented = ""
+
+  // Two spaces come between bands, so this gives each band a line.
+  for line in plain.replace("  ", "\n").lines() {
+    commented.add(
+      "{line}{comments[rng.below(comments.size)]}{line_ends[rng.below(line_ends.size)]}"
+    )
+  }
+
+  expect parse(commented) == parse(plain)
+}
+
+test "a mistake is placed on its line, however the lines end" {
+  expect problem(design_text.replace("3 rojo", "3 roja").replace("\n", each(line_ends)))
+    == "8: no yarn named roja is declared above"
 }
