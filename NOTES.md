@@ -25,6 +25,7 @@
 - Neighboring stripes of one yarn are one step on a sheet. A stripe that crosses a checkpoint is split there, and the last thread is always a checkpoint.
 - A thread's length is the piece's length, plus take-up on that, plus the weaver's waste, rounded up to a centimeter.
 - The order pools each color across the weavers, and then rounds up to whole meters, grams and cones. What's left over is the cones' weight less those grams. The order has no weft and no allowance for mistakes. With `--piece` or `--weaver`, it covers just those warps.
+- A `//` comment runs to the end of its line. A line ends at LF, CR LF, CR, a vertical tab, a form feed, U+0085, U+2028 or U+2029.
 - Names match whatever their case, but accents count.
 - A piece and a weaver can be paired in only one `make` line.
 - Lengths and densities have at most two decimal places. Numbers go up to 100,000, and so do the threads on a loom. Take-up goes up to 100%, and bands nest 100 deep.

@@ -10,7 +10,8 @@ const default_tolerance: Length = 0.5
 const numerals = ascii_set("0123456789.")
 
 pub fn parse(text: Str) -> Design fails scan.ParseError {
-  var input = tokens.scanner(text), draft = Draft {}
+  source = tokens.with_lf_line_ends(text)
+  var input = tokens.scanner(source), draft = Draft {}
   while input.skip_to_token() is not none {
     draft.read_statement(edit input) catch TooDeep(_) {
       fail input.error("the bands are nested too deeply")

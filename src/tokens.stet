@@ -6,6 +6,16 @@ import ./bands { Count, max_count }
 const digits = ascii_set("0123456789")
 const letters = ascii_set_where(c => c is 'a'..='z' | 'A'..='Z')
 
+// A scanner ends a comment, and counts a line, only at LF. Editors have other ways to end one.
+pub fn with_lf_line_ends(text: Str) -> Text {
+  var plain = text.replace("\r\n", "\n")
+  for line_end in ["\r", "\u{b}", "\u{c}", "\u{85}", "\u{2028}", "\u{2029}"] {
+    plain = plain.replace(line_end, "\n")
+  }
+
+  plain
+}
+
 pub fn scanner(text: Str) -> Scanner {
   // Some editors begin a file with a byte-order mark.
   scan.new(text.trim_prefix("\u{feff}"), scan.Comments { line: "//" })
