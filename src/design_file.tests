@@ -119,3 +119,7 @@ test "a mistake is placed on its line, however the lines end" {
   expect problem(design_text.replace("3 rojo", "3 roja").replace("\n", each(line_ends)))
     == "8: no yarn named roja is declared above"
 }
+
+test "a point that sets off thousands isn't taken for a decimal point" {
+  expect problem_with("150 cm", "1.200 cm") == "6: expected a length such as 24.75 cm, up to 100000"
+}
