@@ -123,3 +123,39 @@ test "a mistake is placed on its line, however the lines end" {
 test "a point that sets off thousands isn't taken for a decimal point" {
   expect problem_with("150 cm", "1.200 cm") == "6: expected a length such as 24.75 cm, up to 100000"
 }
+
+type Digit = Int where 0 <= it <= 9
+type Places = List<Digit> where it.size <= 3
+
+test "each measure is read exactly if it has up to two decimal places, and refused if it has more" (
+  places: Places,
+) {
+  (field, whole) = each(
+    ("density", 5),
+    ("loom", 20),
+    ("waste", 35),
+    ("width", 4),
+    ("tolerance", 0),
+    ("length", 50),
+  )
+  digits = places + List.filled(each(0..=3), Digit(0))
+  fraction = digits.map(digit => "{digit}").join("")
+  text = design_text.replace("{field} {whole} ", "{field} {whole}.{fraction} ")
+  if digits.size > 2 {
+    expect problem(text)
+      .contains(if field == "density" { "expected a density" } else { "expected a length" })
+    return
+  }
+
+  Job { piece, weaver, .. } = parse(text + "make 1 strap by Ana").jobs[0]
+  hundredths = match field {
+    "density" => weaver.density.units
+    "loom" => weaver.loom.units
+    "waste" => weaver.waste.units
+    "width" => piece.width.units
+    "tolerance" => piece.tolerance.units
+    else => piece.length.units
+  }
+
+  expect hundredths == 100 * whole + 10 * (digits.get(0) else 0) + (digits.get(1) else 0)
+}
