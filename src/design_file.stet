@@ -173,9 +173,16 @@ fn read_count(edit input: Scanner, unit: Str) -> Count {
   count
 }
 
+// A third place is refused even if it's 0, since many people write 1.200 for twelve hundred.
+fn read_decimal<D: Decimal>(edit input: Scanner) -> D? {
+  written = input.eat_word(numerals)
+  if written.cut('.') is (_, some(places)) and places.size > 2 { return none }
+  D.read(written)
+}
+
 fn read_length(edit input: Scanner) -> Length {
   start = next_offset(edit input)
-  if Cm.read(input.eat_word(numerals)) is some(number)
+  if read_decimal<Cm>(edit input) is some(number)
       and Length.of(number) is some(length)
       and tokens.eat_keyword(edit input, "cm") {
     return length
@@ -193,7 +200,7 @@ fn read_positive_length(edit input: Scanner) -> Length {
 
 fn read_density(edit input: Scanner) -> Density {
   start = next_offset(edit input)
-  if PerCm.read(input.eat_word(numerals)) is some(number)
+  if read_decimal<PerCm>(edit input) is some(number)
       and Density.of(number) is some(density)
       and input.eat_token("threads/cm") {
     return density
