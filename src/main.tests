@@ -78,6 +78,18 @@ test "bad input exits with 2" with scenarios {
   })
 }
 
+test "an option that's given twice is refused, so that neither value is dropped" with scenarios {
+  (option, command) = each(
+    ("--piece", "order belt.warp --piece strap --piece belt"),
+    ("--piece", "--piece strap order belt.warp --piece belt"),
+    ("--weaver", "sheets belt.warp --weaver Ana --weaver Rosa"),
+    ("--out", "booklet belt.warp --out a.html --out b.html"),
+  )
+  with_tool(() => {
+    expect run_command(command) == rejected("{option} was given twice (see --help)")
+  })
+}
+
 test "sheets prints each step and checkpoint" with scenarios {
   with_tool(() => {
     expected = """
