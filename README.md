@@ -11,7 +11,7 @@ Build it with `stet release -o out/warp`, and then try:
     out/warp order examples/atitlan.warp      # the cones to buy of each color
     out/warp booklet examples/atitlan.warp --out out/atitlan.html
 
-The booklet has all of the others. Open it in a browser and print it. `--piece` and `--weaver` work with every command.
+The booklet has all of the others. Open it in a browser and print it. `--piece` and `--weaver` work with every command, and each can be given once.
 
 A width that can't be made is refused, and the other warps are still written:
 
