@@ -39,6 +39,16 @@ test "a refused width exits with 1, and the others are still fitted" with scenar
   })
 }
 
+test "a refusal is shown even if the sheets aren't read to the end" with scenarios {
+  with_tool(() => {
+    tool = scenarios.start_command("sheets belt.warp --weaver Ana")
+    tool.close_output()
+    exit_code = tool.wait_for_exit(10s)
+    expect tool.stderr().starts_with("{refusal}warp: standard output: ")
+    expect exit_code == 3
+  })
+}
+
 test "an offered width can be typed back, even if it rounds to 0 cm" with scenarios {
   with_tool(() => {
     fine = design_text.replace("density 5 ", "density 6000 ").replace("loom 20", "loom 10")
