@@ -220,10 +220,14 @@ fn with_design(design: drawn.Design, scene: fn()) {
   scenarios.run(main, autostart: false, files: [("drawn.warp", design.file())], scene)
 }
 
+fn refusal_lines(expected: Expected) -> Text {
+  expected.refusals.map(line => "warp: {line}\n").join("")
+}
+
 // Returns what a command prints. Every command reports the same refusals.
 fn run_drawn(command: Str, expected: Expected, options: Str = "") -> Text {
   outcome = run_command("{command} drawn.warp {options}")
-  expect outcome.stderr == expected.refusals.map(line => "warp: {line}\n").join("")
+  expect outcome.stderr == refusal_lines(expected)
   expect outcome.exit_code == if expected.refusals.is_empty() { 0 } else { 1 }
   outcome.stdout
 }
@@ -263,6 +267,22 @@ test "each width in a drawn design's refusals is accepted when it's typed back" 
         if job.weaver.density <= 100_00 { expect cells[3] == "{offer.threads}" }
       }
     }
+  })
+}
+
+test "every command reports a drawn design's refusals when its output is lost" (seed: Int)
+    with scenarios {
+  design = drawn.draw(seed)
+  expected = Expected(design, design.jobs())
+  command = each("fit", "sheets", "preview", "order", "booklet --out lost/out.html")
+  with_design(design, () => {
+    tool = scenarios.start_command("{command} drawn.warp")
+    tool.close_output()
+    exit_code = tool.wait_for_exit(10s)
+    expect tool.stderr().starts_with(refusal_lines(expected))
+
+    has_nothing_to_print = expected.made.is_empty() and command is "fit" | "sheets" | "preview"
+    expect exit_code == if has_nothing_to_print { 1 } else { 3 }
   })
 }
 
