@@ -56,8 +56,10 @@ fn read_plan(file: Path, options: Options) -> Plan {
   }
 }
 
+// A closed pipe is a failure here, where an ordinary print would end the program at once.
 fn print(text: Str) {
-  io.with_stdout(add => add(text)) catch e { fail Failure.lost_output("{e.unquoted()}") }
+  if text.is_empty() { return }  // Even an empty write can fail, though nothing would be lost.
+  io.write_stdout(text) catch e { fail Failure.lost_output("{e.unquoted()}") }
 }
 
 fn save_booklet(plan: Plan, out: Path, design: Path) {
@@ -68,6 +70,20 @@ fn save_booklet(plan: Plan, out: Path, design: Path) {
   }
 }
 
+fn write_output(plan: Plan, command: Command, design: Path) {
+  match command {
+    :fit(_) => print(screen.overview(plan))
+    :sheets(_) => print(screen.sheets(plan))
+    :order(_) => print(screen.order(plan))
+    :preview(_, preview) => print(screen.previews(plan, preview.columns))
+    :booklet(_, Booklet { out }) => save_booklet(plan, out.path(), design)
+  }
+}
+
+fn report_refusals(plan: Plan) {
+  for refusal in plan.refusals { io.print_error("warp: {wording.refusal(refusal)}") }
+}
+
 // A refused width doesn't hold up the other warps, but it does make the exit code 1.
 fn run(options: Options) -> u8 {
   file = match options.command {
@@ -76,15 +92,12 @@ fn run(options: Options) -> u8 {
   }
 
   plan = read_plan(file, options)
-  match options.command {
-    :fit(_) => print(screen.overview(plan))
-    :sheets(_) => print(screen.sheets(plan))
-    :order(_) => print(screen.order(plan))
-    :preview(_, preview) => print(screen.previews(plan, preview.columns))
-    :booklet(_, Booklet { out }) => save_booklet(plan, out.path(), file)
+  write_output(plan, options.command, file) catch failure {
+    if failure is :lost_output(_) { report_refusals(plan) }
+    fail failure
   }
 
-  for refusal in plan.refusals { io.print_error("warp: {wording.refusal(refusal)}") }
+  report_refusals(plan)  // They come last, so that long sheets don't scroll them away.
   if plan.refusals.is_empty() { 0 } else { 1 }
 }
 
