@@ -395,3 +395,11 @@ test "a repeat and a center share the stretch most evenly, at every thread count
   design = drawn.Design { ..wide_ranges(threads * 5), warp: [:mirror([waves], [stripe(1, 20, 2)])] }
   with_design(design, () => { expect check_evenness(design)[0].size == threads })
 }
+
+// Aiming one thread too low would pick a worse layout at 7 threads, and one too high at 16.
+test "the stretch aims at exactly the threads that fit in the piece's width" with scenarios {
+  waves = drawn.Band.repeat(drawn.Range { least: 1, most: 3 }, [stripe(1, 4, 0), stripe(1, 1, 1)])
+  threads = each(3..=23)
+  design = drawn.Design { ..wide_ranges(threads * 5), warp: [waves, stripe(1, 8, 2)] }
+  with_design(design, () => { expect check_evenness(design)[0].size == threads })
+}
