@@ -79,10 +79,10 @@ The proofs start from a design that has been read, with its jobs chosen by `--pi
 - The thread counts that a refusal offers can be wound, and none that can is nearer on its side of the width.
 - If the same weaver asks for an offered width, it's accepted at any tolerance, and comes out that wide. Up to 100 threads/cm it has the offered thread count too. Above that, several counts round to one width.
 - A warp's steps give each thread its color and add up to the thread count. Each running total is right, no checkpoint is skipped or misnumbered, and only a checkpoint splits a stripe.
-- The order is for just the warps that fit, counting every copy, with take-up and waste. It has enough cones of each yarn, and one fewer wouldn't be enough. Its meters and grams are rounded up by less than one, and what's left over is the rest of the cones' weight.
+- The order is for just the warps that fit, counting every copy, with take-up and waste. No thread's color is left out of it. It has enough cones of each yarn, and one fewer wouldn't be enough. Its meters and grams are rounded up by less than one, and what's left over is the rest of the cones' weight.
 - An order is refused as too large to count only if the jobs could take over 2^56 cm of yarn.
 
-That a `fixed` band has no range, and that a mirror's center is symmetric, is checked each time a file is read. Overflow and indexes are checked as the program runs, so the proofs don't rule out a crash.
+That each stripe's yarn is declared, that a `fixed` band has no range, and that a mirror's center is symmetric, is checked each time a file is read. Overflow and indexes are checked as the program runs, so the proofs don't rule out a crash.
 
 The rest is only tested. Most of those tests write small random designs as files, run the commands, and compare what comes out with a slow model that lists every possible warp:
 - Reading the file, choosing jobs by `--piece` and `--weaver`, the words of a refusal, and typing an offered width back into the file.

@@ -57,6 +57,7 @@ pub spec fn thread_count(layout: Layout) -> Int {
 
 pub spec fn repeated(threads: [Color], times: Int) -> [Color] {
   claim result.size == max(times, 0) * threads.size
+  claim every color in result { threads.has(color) }
 
   if times <= 0 { [] } else { repeated(threads, times - 1) + threads }
 }
@@ -120,6 +121,22 @@ pub fn is_mirrored(band: Band) -> Bool {
     :repeat(_, body) => is_mirrored(body)
     :mirror(_, center) => is_mirrored(center)
   }
+}
+
+// Whether each stripe's color is one of this many yarns.
+pub fn has_known_colors(band: Band, yarn_count: Int) -> Bool {
+  match band {
+    :nothing => true
+    :stripe(color, _) => color < yarn_count
+    :repeat(_, body) => has_known_colors(body, yarn_count)
+    :pair(a, b) | :mirror(a, b) =>
+      has_known_colors(a, yarn_count) and has_known_colors(b, yarn_count)
+  }
+}
+
+pub proof fn threads_have_known_colors(band: Band, layout: Layout, yarn_count: Int) {
+  require has_known_colors(band, yarn_count), follows(layout, band)
+  claim every color in threads_of(layout) { color < yarn_count }
 }
 
 pub proof fn fixed_bands_never_change(band: Band, one: Layout, other: Layout) {

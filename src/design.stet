@@ -30,6 +30,7 @@ pub data Piece {
 pub data Job { piece: Piece, weaver: Weaver, copies: Count }
 
 pub data Design { title: Text, yarns: List<Yarn>, warp: Band, jobs: List<Job> }
+  where bands.has_known_colors(warp, yarns.size)
 
 // Returns the most whole threads that fit in a width.
 pub fn threads_within(width: Length, density: Density) -> Size {

@@ -14,6 +14,10 @@ pub type Plan {
   pub readonly order: List<order.Line>,
 }
   claim order.is_order_for(@order, @warps, @yarns)
+  // No thread has a color that the order leaves out.
+  claim every warp in @warps {
+    every color in warp.threads { color < @order.size }
+  }
 
 // A name that's left out matches every job.
 pub fn is_selected(job: Job, piece: Text?, weaver: Text?) -> Bool {
@@ -58,6 +62,14 @@ pub fn Plan.new(design: Design) -> Plan {
 
   claim if succeeds and bands.is_mirrored(design.warp) {
     every warp in result.warps { warp.threads.reversed() == warp.threads }
+  }
+
+  prove every layout: bands.Layout {
+    if bands.follows(layout, design.warp) {
+      every color in bands.threads_of(layout) { color < design.yarns.size }
+    }
+  } by {
+    bands.threads_have_known_colors(design.warp, layout, design.yarns.size)
   }
 
   var warps = List<Warp>(), refusals = List<Refusal>()
