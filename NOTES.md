@@ -1,11 +1,15 @@
 # Notes
 
 ## Open questions about the spec
+- **Is a design mirrored if it only looks that way?** Here only `mirror` makes it so. At 20 threads, `2..10 a  3 b  2..10 a` comes out as 8, 3 and 9. And `mirror { … } around 1 b  2 a  1 b` is lopsided, since the center is just `1 b`. Neither gets a warning. The program could warn of a warp that isn't mirrored, or refuse one unless the file says that it's meant.
 - **Is a fixed band fixed in threads or in centimeters?** Here it's threads, as a tied jaspe band is. So it comes out narrower for a weaver who sets her threads closer.
 - **What are "the weaver's limits"?** Here they're the width of her loom and the range of each band that stretches. A piece also has a tolerance, since whole threads seldom make a width exactly.
 - **Should an even look count for more than the nearest width?** Here it doesn't, so two close widths can have very different repeats. README.md has an example.
 - **Does one refused width stop the rest?** Here it doesn't. The other sheets are written, and the yarn order names what it leaves out.
 - **Do several pieces share one long warp?** Here each has its own, as on a backstrap loom, so loom waste is counted for each.
+- **Can the weavers share cones?** Here they do, so the example buys one cone of verde for three weavers. If each winds at home, run `order` with `--weaver` for each.
+- **Should `q'an`, `q’an` and `qʼan` be one name?** Here they're three, so using one where another was declared is a mistake in the file. They could match, as capitals do.
+- **Is any real loom above a few thousand threads?** Here the search's time grows with the square of the threads that the loom holds, however narrow the piece. With 4,000 threads, 200 stripes of `2..40` take about 0.1 s for each warp. With 100,000, two of `1..100000` take about 12 s.
 - **Which language and units do the members read?** Here the sheets are in English and metric, and count single threads, not pairs. Names can be in any language.
 
 ## Rules that must always hold
@@ -28,5 +32,5 @@
 - A `//` comment runs to the end of its line. A line ends at LF, CR LF, CR, a vertical tab, a form feed, U+0085, U+2028 or U+2029.
 - Names match whatever their case, but accents count.
 - A piece and a weaver can be paired in only one `make` line.
-- Lengths and densities have at most two decimal places. Numbers go up to 100,000, and so do the threads on a loom. Take-up goes up to 100%, and bands nest 100 deep.
+- Lengths and densities have at most two decimal places, even if the rest are zeros, so `1.200 cm` is refused. Numbers go up to 100,000, and so do the threads on a loom. Take-up goes up to 100%, and bands nest 100 deep.
 - A booklet replaces the file that `--out` names, unless that's the design itself.

@@ -17,7 +17,7 @@ A width that can't be made is refused, and the other warps are still written:
 
     warp: shawl by Catarina can't be 65 cm wide: that's wider than the 50 cm loom. The nearest workable width is 49.94 cm (824 threads).
 
-The exit code is 1 if a width was refused, 2 for a mistake in the file or the command, and 3 if the output couldn't be written.
+The exit code is 1 if a width was refused, 2 for a mistake in the file or the command, and 3 if the output couldn't be written. Refusals are reported even then. (Only `booklet --out /dev/stdout` ends quietly on a closed pipe, with 141.)
 
 ## Writing a design
 ```
@@ -59,7 +59,7 @@ Declare a name before you use it, and put it in quotes if it has spaces. The war
 | `20..40 grana` | A stripe that stretches from 20 to 40 threads. To stretch in pairs, write `repeat 10..20 { 2 grana }`. |
 | `repeat 5 { … }`, `repeat 3..12 { … }` | The same bands again and again. Every repeat comes out identical. |
 | `mirror { … }` | The bands, and then the same threads backward. Put the whole warp in one to make it read the same from both edges. |
-| `mirror { … } around 1 crudo` | The same, with a center that's wound once. It can be a stripe, a mirror, or a repeat of one. |
+| `mirror { … } around 1 crudo` | The same, with a center that's wound once. It's just the next band, which can be a stripe, a mirror, or a repeat of one. Any band after that is outside the mirror. |
 | `fixed { … }` | Bands that must never change. A range inside them is an error. |
 
 ## How the stretch is shared
@@ -75,7 +75,7 @@ The proofs start from a design that has been read, with its jobs chosen by `--pi
 - Each job gets one warp or one refusal, in the order of the jobs. It gets a warp exactly when some stretching of the bands fits the weaver's loom and is within the piece's tolerance, with the width rounded to 0.01 cm.
 - A warp has the design's stripes in order, each within its range, and they add up exactly to its thread count. It fits the loom, and is within the tolerance.
 - No workable thread count is nearer to the piece's width than the one that's taken. A tie goes to the narrower.
-- A band with no ranges has the same threads at every width, and a mirrored band or warp reads the same from both edges.
+- A band with no ranges has the same threads at every width, and a `mirror` reads the same from both edges. So does a warp that's all in one `mirror`.
 - The thread counts that a refusal offers can be wound, and none that can is nearer on its side of the width.
 - If the same weaver asks for an offered width, it's accepted at any tolerance, and comes out that wide. Up to 100 threads/cm it has the offered thread count too. Above that, several counts round to one width.
 - A warp's steps give each thread its color and add up to the thread count. Each running total is right, no checkpoint is skipped or misnumbered, and only a checkpoint splits a stripe.
@@ -85,7 +85,7 @@ The proofs start from a design that has been read, with its jobs chosen by `--pi
 That each stripe's yarn is declared, that a `fixed` band has no range, and that a mirror's center is symmetric, is checked each time a file is read. Overflow and indexes are checked as the program runs, so the proofs don't rule out a crash.
 
 The rest is only tested. Most of those tests write small random designs as files, run the commands, and compare what comes out with a slow model that lists every possible warp:
-- Reading the file, choosing jobs by `--piece` and `--weaver`, the words of a refusal, and typing an offered width back into the file.
+- Reading the file, whatever its comments and line breaks, choosing jobs by `--piece` and `--weaver`, the words of a refusal, reporting it when the output is lost, and typing an offered width back into the file.
 - The printed sheets. The tests wind each one, step by step, and recount the printed order from what they wound.
 - The booklet's steps, order and refusals, which are recounted in the same way, and the color of every thread in its pictures and of every swatch.
 - The colors of the terminal's previews.
