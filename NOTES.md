@@ -2,15 +2,7 @@
 
 ## Open questions about the spec
 - **Is a design mirrored if it only looks that way?** Here only `mirror` makes it so. At 20 threads, `2..10 a  3 b  2..10 a` comes out as 8, 3 and 9. And `mirror { … } around 1 b  2 a  1 b` is lopsided, since the center is just `1 b`. Neither gets a warning. The program could warn of a warp that isn't mirrored, or refuse one unless the file says that it's meant.
-- **Is a fixed band fixed in threads or in centimeters?** Here it's threads, as a tied jaspe band is. So it comes out narrower for a weaver who sets her threads closer.
-- **What are "the weaver's limits"?** Here they're the width of her loom and the range of each band that stretches. A piece also has a tolerance, since whole threads seldom make a width exactly.
-- **Should an even look count for more than the nearest width?** Here it doesn't, so two close widths can have very different repeats. README.md has an example.
-- **Does one refused width stop the rest?** Here it doesn't. The other sheets are written, and the yarn order names what it leaves out.
-- **Do several pieces share one long warp?** Here each has its own, as on a backstrap loom, so loom waste is counted for each.
-- **Can the weavers share cones?** Here they do, so the example buys one cone of verde for three weavers. If each winds at home, run `order` with `--weaver` for each.
 - **Should `q'an`, `q’an` and `qʼan` be one name?** Here they're three, so using one where another was declared is a mistake in the file. They could match, as capitals do.
-- **Is any real loom above a few thousand threads?** Here the search's time grows with the square of the threads that the loom holds, however narrow the piece. With 4,000 threads, 200 stripes of `2..40` take about 0.1 s for each warp. With 100,000, two of `1..100000` take about 12 s.
-- **Which language and units do the members read?** Here the sheets are in English and metric, and count single threads, not pairs. Names can be in any language.
 
 ## Rules that must always hold
 1. The stripes on my sheet add up exactly to the warp's thread count, and each checkpoint tells me how many threads I have really wound.
@@ -21,6 +13,14 @@
 6. The yarn order never leaves us short of a color.
 
 ## Other rules
+- A fixed band is fixed in threads, as a tied jaspe band is. So it comes out narrower for a weaver who sets her threads closer.
+- "The weaver's limits" are the width of her loom, the range of each band that stretches, and the piece's tolerance.
+- The nearest width comes before an even look, so two close widths can have very different repeats.
+- A refused width doesn't stop the rest. The other sheets are written, and the yarn order names what it leaves out.
+- Each piece has its own warp, as on a backstrap loom, so loom waste is counted for each.
+- The weavers share cones. For an order of her own, a weaver runs `order` with `--weaver`.
+- Sheets are in English and metric, and count single threads, not pairs. Names can be in any language.
+- The search has to be quick only for looms of a few thousand threads, since no real one is larger. Its time grows with the square of the threads that the loom holds.
 - If two thread counts are equally near a width, the narrower wins, since it takes less yarn.
 - Widths are shown and compared to the nearest 0.01 cm, with a half going up. Above 200 threads/cm that can be 0 cm, so a piece may ask for 0 cm, and is fitted or refused like any other.
 - No stripe or repeat shrinks to nothing: a range starts at 1 or more.
