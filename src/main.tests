@@ -5,7 +5,7 @@ import ./evenness
 import ./read_booklet
 import ./read_screen
 import ./recount { Expected }
-import ./samples { design_text }
+import ./samples { belt_text, design_text }
 
 fn with_tool(scene: fn()) {
   scenarios.run(main, autostart: false, files: [("belt.warp", design_text)], scene)
@@ -211,6 +211,66 @@ test "whatever fails, the booklet is the old one or the new one" with scenarios 
 test "two runs that write one booklet don't mix their pages" with scenarios {
   command = "booklet belt.warp --piece belt --out out.html --weaver"
   with_tool(() => scenarios.check_concurrent("{command} Ana", "{command} Rosa"))
+}
+
+fn with_belt(text: Str, scene: fn()) {
+  scenarios.run(main, autostart: false, files: [("d.warp", text)], scene)
+}
+
+const uneven_sheet = """
+  Test: belt by Juana
+  ===================
+  Wind 1 warp of 20 threads, with each thread 140 cm long.
+  At 10 threads/cm it weaves 2 cm wide (2 cm asked for).
+  Tie a counting cord at each checkpoint, every 40 threads.
+  It does NOT read the same from both edges: thread 9 is b from the left and a from the right.
+
+  Wind  Yarn  From  To  Checkpoint
+     8  a        1   8
+     3  b        9  11
+     9  a       12  20  tie 1: 20 wound
+  -------------------------------------
+  Final count: 17 a + 3 b = 20 threads.
+
+  """
+
+test "a warp whose like ranges come out unlike is said to be lopsided" with scenarios {
+  with_belt(belt_text("2", `warp { 2..10 a  3 b  2..10 a }`), () => {
+    expect run_command("sheets d.warp") == CommandResult {
+      stdout: uneven_sheet,
+      stderr: "warp: belt by Juana does NOT read the same from both edges: thread 9 is b from the "
+        + "left and a from the right. If that's meant, write `warp asymmetric`.\n",
+    }
+  })
+}
+
+test "bands after a mirror's center get a warning, and the same order" with scenarios {
+  with_belt(belt_text("2", `warp { mirror { 2..10 q'an } around 1 b  2 a  1 b }`), () => {
+    expected = """
+      Test: yarn order
+
+      Yarn  Length  Weight        Buy  Left over
+      a        3 m     1 g  1 × 100 g       99 g
+      b        3 m     1 g  1 × 100 g       99 g
+      q'an    23 m     3 g  1 × 100 g       97 g
+
+      This is warp yarn only, with take-up and loom waste. Weft is extra.
+      For: 1 × belt by Juana.
+
+      """
+    expect run_command("order d.warp") == CommandResult {
+      stdout: expected,
+      stderr: "warp: belt by Juana does NOT read the same from both edges: thread 1 is q'an from "
+        + "the left and b from the right. If that's meant, write `warp asymmetric`.\n",
+    }
+  })
+}
+
+test "a warp that's meant to be lopsided gets no warning" with scenarios {
+  with_belt(belt_text("2", `warp asymmetric { 2..10 a  3 b  2..10 a }`), () => {
+    lines = uneven_sheet.lines().filter(line => not line.starts_with("It does NOT"))
+    expect run_command("sheets d.warp") == CommandResult { stdout: "{lines.join("\n")}\n" }
+  })
 }
 
 // The rest take drawn designs from the text of a file to what's printed, and compare that with a
