@@ -23,6 +23,7 @@ pub data Design {
   weavers: List<Weaver>,
   pieces: List<Piece>,
   warp: List<Band>,
+  is_asymmetric: Bool,
   makes: List<Job>,
 }
 
@@ -136,7 +137,8 @@ pub fn Design.file(self) -> Text {
     text.add(" length {decimal(piece.length)} cm takeup {piece.takeup}% }\n")
   }
 
-  text.add("warp {@group(@warp)}  // from the left edge\n")
+  text.add(if @is_asymmetric { "warp asymmetric " } else { "warp " })
+  text.add("{@group(@warp)}  // from the left edge\n")
   for job in @makes {
     text.add("make {job.copies} {quoted(job.piece.name)} by {quoted(job.weaver.name)}\n")
   }
@@ -274,7 +276,15 @@ pub fn draw(seed: Int) -> Design {
     rng.shuffle(edit makes)
   }
 
-  Design { title: "Río & lago", yarns, weavers, pieces, warp, makes }
+  Design {
+    title: "Río & lago",
+    yarns,
+    weavers,
+    pieces,
+    warp,
+    is_asymmetric: rng.chance(0.25),
+    makes,
+  }
 }
 
 // The tests that use these designs would still pass if they were all alike.
@@ -291,4 +301,16 @@ test "drawn designs have every outcome" {
   }
 
   expect kinds.size == 5 and kinds.all((_, count) => count >= 5)
+}
+
+test "drawn warps are lopsided or not, whatever their files say" {
+  var kinds = Map<(Bool, Bool), Int>()
+  for seed in 0..100 {
+    design = draw(seed)
+    kinds.increment(
+      (design.is_asymmetric, all_warps(design.warp).all(one => one == one.reversed()))
+    )
+  }
+
+  expect kinds.size == 4 and kinds.all((_, count) => count >= 5)
 }

@@ -273,6 +273,16 @@ test "a warp that's meant to be lopsided gets no warning" with scenarios {
   })
 }
 
+// Saving into a closed pipe ends the program on the spot.
+test "a warning is shown even if the booklet goes into a closed pipe" with scenarios {
+  with_belt(belt_text("2", `warp { 19 a  1 b }`), () => {
+    tool = scenarios.start_command("booklet d.warp --out /dev/stdout")
+    tool.close_output()
+    expect tool.wait_for_exit(10s) == 141
+    expect tool.stderr().starts_with("warp: belt by Juana does NOT read the same from both edges")
+  })
+}
+
 // The rest take drawn designs from the text of a file to what's printed, and compare that with a
 // model. To see the file for a seed that fails, put `trace(design.file())` in `with_design`.
 
@@ -280,21 +290,30 @@ fn with_design(design: drawn.Design, scene: fn()) {
   scenarios.run(main, autostart: false, files: [("drawn.warp", design.file())], scene)
 }
 
-fn refusal_lines(expected: Expected) -> Text {
-  expected.refusals.map(line => "warp: {line}\n").join("")
+// Every command reports the same lopsided warps and the same refusals.
+fn check_report(outcome: CommandResult, expected: Expected, warps: [List<Int>]) {
+  expect outcome.stderr == expected.messages(warps)
+  expect outcome.exit_code == if expected.refusals.is_empty() { 0 } else { 1 }
 }
 
-// Returns what a command prints. Every command reports the same refusals.
-fn run_drawn(command: Str, expected: Expected, options: Str = "") -> Text {
+// Returns the warps that the printed sheets wind.
+fn wind_sheets(expected: Expected, options: Str = "") -> List<List<Int>> {
+  outcome = run_command("sheets drawn.warp {options}")
+  warps = expected.wind(read_screen.sheets(outcome.stdout))
+  check_report(outcome, expected, warps)
+  warps
+}
+
+// Returns what another command prints for those warps.
+fn run_drawn(command: Str, expected: Expected, warps: [List<Int>], options: Str = "") -> Text {
   outcome = run_command("{command} drawn.warp {options}")
-  expect outcome.stderr == refusal_lines(expected)
-  expect outcome.exit_code == if expected.refusals.is_empty() { 0 } else { 1 }
+  check_report(outcome, expected, warps)
   outcome.stdout
 }
 
 fn check_fit(design: drawn.Design) {
   expected = Expected(design, design.jobs())
-  printed = run_drawn("fit", expected)
+  printed = run_drawn("fit", expected, wind_sheets(expected))
   if expected.made.is_empty() {
     expect printed == ""
     return
@@ -330,16 +349,18 @@ test "each width in a drawn design's refusals is accepted when it's typed back" 
   })
 }
 
-test "every command reports a drawn design's refusals when its output is lost" (seed: Int)
-    with scenarios {
+test "every command reports a drawn design's warnings and refusals when its output is lost" (
+  seed: Int,
+) with scenarios {
   design = drawn.draw(seed)
   expected = Expected(design, design.jobs())
   command = each("fit", "sheets", "preview", "order", "booklet --out lost/out.html")
   with_design(design, () => {
+    messages = expected.messages(wind_sheets(expected))
     tool = scenarios.start_command("{command} drawn.warp")
     tool.close_output()
     exit_code = tool.wait_for_exit(10s)
-    expect tool.stderr().starts_with(refusal_lines(expected))
+    expect tool.stderr().starts_with(messages)
 
     has_nothing_to_print = expected.made.is_empty() and command is "fit" | "sheets" | "preview"
     expect exit_code == if has_nothing_to_print { 1 } else { 3 }
@@ -347,8 +368,8 @@ test "every command reports a drawn design's refusals when its output is lost" (
 }
 
 fn check_sheets_and_order(expected: Expected, options: Str = "") {
-  warps = expected.wind(read_screen.sheets(run_drawn("sheets", expected, options)))
-  expected.check_order(read_screen.order(run_drawn("order", expected, options)), warps)
+  warps = wind_sheets(expected, options)
+  expected.check_order(read_screen.order(run_drawn("order", expected, warps, options)), warps)
 }
 
 test "a drawn design's sheets wind its warps, and its order is for what they wind" (seed: Int)
@@ -376,9 +397,9 @@ test "a drawn design's booklet winds the same warps, and draws each thread in it
   design = drawn.draw(seed)
   expected = Expected(design, design.jobs())
   with_design(design, () => {
-    expect run_drawn("booklet", expected, "--out out.html") == ""
-    warps = expected.check_booklet(read_booklet.read(saved_booklet()))
-    expect warps == expected.wind(read_screen.sheets(run_drawn("sheets", expected)))
+    warps = wind_sheets(expected)
+    expect run_drawn("booklet", expected, warps, "--out out.html") == ""
+    expect expected.check_booklet(read_booklet.read(saved_booklet())) == warps
   })
 }
 
@@ -391,8 +412,9 @@ test "a drawn design's previews blend the threads that its sheets wind" (
   design = drawn.draw(seed)
   expected = Expected(design, design.jobs())
   with_design(design, () => {
+    warps = wind_sheets(expected)
     var pictures = List<Text>()
-    for at, warp in expected.wind(read_screen.sheets(run_drawn("sheets", expected))) {
+    for at, warp in warps {
       cells = expected.pixels(warp, 2 * columns)
         .chunks(2)
         .map(pair => "\u{1b}[38;2;{pair[0]};48;2;{pair[1]}m▌")
@@ -400,14 +422,14 @@ test "a drawn design's previews blend the threads that its sheets wind" (
       pictures.push("{expected.made[at].caption()}\n{row.repeat(5)}")
     }
 
-    expect run_drawn("preview", expected, "--columns {columns}") == pictures.join("\n")
+    expect run_drawn("preview", expected, warps, "--columns {columns}") == pictures.join("\n")
   })
 }
 
 // Returns the warps that the design's sheets wind.
 fn check_evenness(design: drawn.Design) -> List<List<Int>> {
   expected = Expected(design, design.jobs())
-  warps = expected.wind(read_screen.sheets(run_drawn("sheets", expected)))
+  warps = wind_sheets(expected)
   for at, warp in warps { evenness.check(warp, design.warp, expected.made[at].job) }
   warps
 }
@@ -428,6 +450,7 @@ fn wide_ranges(width: Int) -> drawn.Design {
   drawn.Design {
     ..drawn.draw(0),
     warp: [:mirror([:fixed([stripe(12, 12, 1)]), waves], [])],
+    is_asymmetric: false,
     weavers: [drawn.Weaver { name: "Ana", density: 20_00, loom: 75_00, waste: 0, checkpoint: 40 }],
     pieces: [drawn.Piece { name: "scarf", width, tolerance: 50, length: 170_00, takeup: 0 }],
     makes: [],

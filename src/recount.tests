@@ -84,7 +84,7 @@ pub fn Expected.wind(self, sheets: [Page]) -> List<List<Int>> {
     expect warp.size == size and drawn.all_warps(@design.warp).has(warp)
     if @design.warp is [:mirror(_, _)] { expect warp == warp.reversed() }
     expect sheet.title == "{@design.title}: {job.label()}"
-    expect sheet.above == instructions(job, warp)
+    expect sheet.above == @instructions(job, warp)
     expect sheet.below == [@final_count(warp)]
     warps.push(warp)
   }
@@ -122,7 +122,7 @@ fn Expected.follow_steps(self, rows: [Row], interval: Int, size: Int) -> List<In
   wound
 }
 
-fn instructions(job: Job, warp: [Int]) -> List<Text> {
+fn Expected.instructions(self, job: Job, warp: [Int]) -> List<Text> {
   warps = if job.copies == 1 { "1 warp" } else { "{job.copies} warps" }
   width = cm(job.weaver.width_of(warp.size))
   var lines: List<Text> = [
@@ -138,7 +138,35 @@ fn instructions(job: Job, warp: [Int]) -> List<Text> {
     lines.push("It reads the same from both edges. The center is {center}.")
   }
 
+  if @lopsidedness(warp) is some(words) { lines.push("It {words}") }
   lines
+}
+
+// Takes a thread from each edge at a time, until two differ.
+fn Expected.lopsidedness(self, warp: [Int]) -> Text? {
+  if @design.is_asymmetric { return none }
+  from_right = warp.reversed()
+  for at, color in warp {
+    if color == from_right[at] { continue }
+    left = @design.yarns[color].name
+    right = @design.yarns[from_right[at]].name
+    return "does NOT read the same from both edges: "
+      + "thread {at + 1} is {left} from the left and {right} from the right."
+  }
+
+  none
+}
+
+// What every command should write on standard error, given the warps that the sheets wind.
+pub fn Expected.messages(self, warps: [List<Int>]) -> Text {
+  var text = ""
+  for at, Made { job, .. } in @made {
+    words = @lopsidedness(warps[at]) else continue
+    text.add("warp: {job.label()} {words} If that's meant, write `warp asymmetric`.\n")
+  }
+
+  for line in @refusals { text.add("warp: {line}\n") }
+  text
 }
 
 fn Expected.final_count(self, warp: [Int]) -> Text {
