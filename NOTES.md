@@ -1,7 +1,6 @@
 # Notes
 
 ## Open questions about the spec
-- **Is a design mirrored if it only looks that way?** Here only `mirror` makes it so. At 20 threads, `2..10 a  3 b  2..10 a` comes out as 8, 3 and 9. And `mirror { … } around 1 b  2 a  1 b` is lopsided, since the center is just `1 b`. Neither gets a warning. The program could warn of a warp that isn't mirrored, or refuse one unless the file says that it's meant.
 - **Should `q'an`, `q’an` and `qʼan` be one name?** Here they're three, so using one where another was declared is a mistake in the file. They could match, as capitals do.
 
 ## Rules that must always hold
@@ -11,6 +10,7 @@
 4. I'm never given a warp that's wider than my loom, or that misses the piece's width by more than its tolerance.
 5. A width is refused only if there's no way to make it. The widths that I'm offered instead work, and are the nearest that do.
 6. The yarn order never leaves us short of a color.
+7. I'm warned of every warp that doesn't read the same from both edges, unless my file says that it's meant, and never of one that does.
 
 ## Other rules
 - A fixed band is fixed in threads, as a tied jaspe band is. So it comes out narrower for a weaver who sets her threads closer.
@@ -25,6 +25,8 @@
 - Widths are shown and compared to the nearest 0.01 cm, with a half going up. Above 200 threads/cm that can be 0 cm, so a piece may ask for 0 cm, and is fitted or refused like any other.
 - No stripe or repeat shrinks to nothing: a range starts at 1 or more.
 - Two ranges that are written alike may come out different. Only `mirror` and `repeat` keep bands equal.
+- A warp is lopsided by its fitted threads, however its bands were written, so one design can get a warning at one width and none at another. Two yarns differ even if they have one color. Warnings come in job order.
+- `warp asymmetric` only stops the warnings. A warp that still reads the same from both edges keeps its line about the center.
 - A fixed band is wound once for each time that a repeat around it runs, and backward in a mirror's second half.
 - Neighboring stripes of one yarn are one step on a sheet. A stripe that crosses a checkpoint is split there, and the last thread is always a checkpoint.
 - A thread's length is the piece's length, plus take-up on that, plus the weaver's waste, rounded up to a centimeter.

@@ -17,7 +17,11 @@ A width that can't be made is refused, and the other warps are still written:
 
     warp: shawl by Catarina can't be 65 cm wide: that's wider than the 50 cm loom. The nearest workable width is 49.94 cm (824 threads).
 
-The exit code is 1 if a width was refused, 2 for a mistake in the file or the command, and 3 if the output couldn't be written. Refusals are reported even then. (Only `booklet --out /dev/stdout` ends quietly on a closed pipe, with 141.)
+A warp that doesn't read the same from both edges is still written, but its sheet says so. Every command warns of it too, before any refusals, and with no change to the exit code:
+
+    warp: belt by Juana does NOT read the same from both edges: thread 9 is b from the left and a from the right. If that's meant, write `warp asymmetric`.
+
+The exit code is 1 if a width was refused, 2 for a mistake in the file or the command, and 3 if the output couldn't be written. Warnings and refusals are reported even then. (Only `booklet --out /dev/stdout` ends on a closed pipe with 141, after its warnings and without its refusals.)
 
 ## Writing a design
 ```
@@ -62,6 +66,8 @@ Declare a name before you use it, and put it in quotes if it has spaces. The war
 | `mirror { … } around 1 crudo` | The same, with a center that's wound once. It's just the next band, which can be a stripe, a mirror, or a repeat of one. Any band after that is outside the mirror. |
 | `fixed { … }` | Bands that must never change. A range inside them is an error. |
 
+If a warp is meant to be lopsided, write `warp asymmetric { … }`. It has the same threads, and gets no warning.
+
 ## How the stretch is shared
 The width comes first. The program takes the workable thread count that's nearest to the piece's width, even if another within the tolerance would look more even. Then, of the layouts with exactly that count, it takes the most even:
 1. It finds the one fraction by which every range would stretch to make the whole threads that fit in the piece's width, if stripes and repeats could come in parts. That gives each range an ideal count.
@@ -76,6 +82,7 @@ The proofs start from a design that has been read, with its jobs chosen by `--pi
 - A warp has the design's stripes in order, each within its range, and they add up exactly to its thread count. It fits the loom, and is within the tolerance.
 - No workable thread count is nearer to the piece's width than the one that's taken. A tie goes to the narrower.
 - A band with no ranges has the same threads at every width, and a `mirror` reads the same from both edges. So does a warp that's all in one `mirror`.
+- A warp is found to need a warning exactly when its threads don't read the same from both edges and the design isn't `asymmetric`. The thread that's found is the first that differs, with its color from each edge.
 - The thread counts that a refusal offers can be wound, and none that can is nearer on its side of the width.
 - If the same weaver asks for an offered width, it's accepted at any tolerance, and comes out that wide. Up to 100 threads/cm it has the offered thread count too. Above that, several counts round to one width.
 - A warp's steps give each thread its color and add up to the thread count. Each running total is right, no checkpoint is skipped or misnumbered, and only a checkpoint splits a stripe.
@@ -85,9 +92,9 @@ The proofs start from a design that has been read, with its jobs chosen by `--pi
 That each stripe's yarn is declared, that a `fixed` band has no range, and that a mirror's center is symmetric, is checked each time a file is read. Overflow and indexes are checked as the program runs, so the proofs don't rule out a crash.
 
 The rest is only tested. Most of those tests write small random designs as files, run the commands, and compare what comes out with a slow model that lists every possible warp:
-- Reading the file, whatever its comments and line breaks, choosing jobs by `--piece` and `--weaver`, the words of a refusal, reporting it when the output is lost, and typing an offered width back into the file.
+- Reading the file, whatever its comments and line breaks, choosing jobs by `--piece` and `--weaver`, the words of a warning or a refusal, reporting them from every command, even when the output is lost, and typing an offered width back into the file.
 - The printed sheets. The tests wind each one, step by step, and recount the printed order from what they wound.
-- The booklet's steps, order and refusals, which are recounted in the same way, and the color of every thread in its pictures and of every swatch.
+- The booklet's steps, warnings, order and refusals, which are recounted in the same way, and the color of every thread in its pictures and of every swatch.
 - The colors of the terminal's previews.
 - That the most even layout is taken, by the rule above.
 

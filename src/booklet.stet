@@ -57,7 +57,7 @@ fn sheet(warp: Warp, plan: Plan) -> Html {
     <section>
     <h2>{plan.title}: {warp.job.label()}</h2>
     {preview.svg(warp, plan.yarns, 1.0)}
-    {paragraphs(wording.instructions(warp))}
+    {paragraphs(wording.instructions(warp, plan))}
     <div class="steps">{grid(wording.steps(warp, plan.yarns), plan.yarns)}</div>
     <p><b>{wording.final_count(warp, plan.yarns)}</b></p>
     </section>

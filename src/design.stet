@@ -29,8 +29,13 @@ pub data Piece {
 // Each copy of the piece is wound as a warp of its own.
 pub data Job { piece: Piece, weaver: Weaver, copies: Count }
 
-pub data Design { title: Text, yarns: List<Yarn>, warp: Band, jobs: List<Job> }
-  where bands.has_known_colors(warp, yarns.size)
+pub data Design {
+  title: Text,
+  yarns: List<Yarn>,
+  warp: Band,
+  is_asymmetric: Bool,  // whether the file says that a lopsided warp is meant
+  jobs: List<Job>,
+} where bands.has_known_colors(warp, yarns.size)
 
 // Returns the most whole threads that fit in a width.
 pub fn threads_within(width: Length, density: Density) -> Size {

@@ -22,13 +22,20 @@ pub fn parse(text: Str) -> Design fails scan.ParseError {
   warp = draft.warp else fail input.error("the file has no `warp`")
   if draft.weavers.is_empty() { fail input.error("the file has no `weaver`") }
   if draft.pieces.is_empty() { fail input.error("the file has no `piece`") }
-  Design { title, yarns: draft.yarns, warp, jobs: draft.all_jobs() }
+  Design {
+    title,
+    yarns: draft.yarns,
+    warp,
+    is_asymmetric: draft.is_asymmetric,
+    jobs: draft.all_jobs(),
+  }
 }
 
 // What has been read so far.
 type Draft {
   title: Text? = none,
   warp: Band? = none,
+  is_asymmetric: Bool = false,
   yarns: List<Yarn> = [],
   weavers: List<Weaver> = [],
   pieces: List<Piece> = [],
@@ -43,7 +50,10 @@ fn Draft.read_statement(edit self, edit input: Scanner) {
   keyword = read_word(edit input)
   match keyword {
     "design" if @title is none => @title = tokens.read_name(edit input, "design")
-    "warp" if @warp is none => @warp = notation.read_group(edit input, @yarn_names)
+    "warp" if @warp is none => {
+      @is_asymmetric = tokens.eat_keyword(edit input, "asymmetric")
+      @warp = notation.read_group(edit input, @yarn_names)
+    }
     "design" | "warp" => fail input.error_at(start, "a file has only one `{keyword}`")
     "yarn" => @yarns.push(read_yarn(edit input, edit @yarn_names))
     "weaver" => @weavers.push(read_weaver(edit input, edit @weaver_names))

@@ -80,8 +80,8 @@ fn write_output(plan: Plan, command: Command, design: Path) {
   }
 }
 
-fn report_refusals(plan: Plan) {
-  for refusal in plan.refusals { io.print_error("warp: {wording.refusal(refusal)}") }
+fn report(messages: [Text]) {
+  for message in messages { io.print_error("warp: {message}") }
 }
 
 // A refused width doesn't hold up the other warps, but it does make the exit code 1.
@@ -92,12 +92,21 @@ fn run(options: Options) -> u8 {
   }
 
   plan = read_plan(file, options)
+  var messages = wording.warnings(plan)
+
+  // Saving a booklet into a closed pipe ends the program at once, so its warnings can't wait.
+  if options.command is :booklet(_, _) {
+    report(messages)
+    messages.clear()
+  }
+
+  messages += plan.refusals.map(refusal => wording.refusal(refusal))
   write_output(plan, options.command, file) catch failure {
-    if failure is :lost_output(_) { report_refusals(plan) }
+    if failure is :lost_output(_) { report(messages) }
     fail failure
   }
 
-  report_refusals(plan)  // They come last, so that long sheets don't scroll them away.
+  report(messages)  // They come last, so that long sheets don't scroll them away.
   if plan.refusals.is_empty() { 0 } else { 1 }
 }
 

@@ -1,6 +1,6 @@
 // The jobs that were asked for, each fitted or refused.
 import unicode
-import ./bands
+import ./bands { Color }
 import ./design { Design, Job, Yarn }
 import ./fitting { Refusal, Warp, can_make }
 import ./order
@@ -9,6 +9,7 @@ import ./order
 pub type Plan {
   pub readonly title: Text,
   pub readonly yarns: List<Yarn>,
+  pub readonly is_asymmetric: Bool,
   pub readonly warps: List<Warp>,
   pub readonly refusals: List<Refusal>,
   pub readonly order: List<order.Line>,
@@ -18,6 +19,30 @@ pub type Plan {
   claim every warp in @warps {
     every color in warp.threads { color < @order.size }
   }
+
+// A thread, counted from 1, that has one color from the left edge and another from the right.
+pub data Mismatch { thread: Size, from_left: Color, from_right: Color }
+
+// Returns the first mismatch in a warp that's lopsided, unless the design says that that's meant.
+pub fn Plan.mismatch_to_warn_of(self, warp: Warp) -> Mismatch? {
+  spec backward = warp.threads.reversed()
+  claim (result is none) == (@is_asymmetric or warp.threads == backward)
+  claim if result is some(Mismatch { thread, from_left, from_right }) {
+    1 <= thread <= warp.threads.size
+      and from_left == warp.threads[thread - 1]
+      and from_right == backward[thread - 1]
+      and from_left != from_right
+      and warp.threads[..thread - 1] == backward[..thread - 1]
+  }
+
+  if @is_asymmetric { return none }
+  for at, from_left in warp.threads {
+    from_right = warp.threads[warp.threads.size - 1 - at]
+    if from_left != from_right { return Mismatch { thread: at + 1, from_left, from_right } }
+  }
+
+  none
+}
 
 // A name that's left out matches every job.
 pub fn is_selected(job: Job, piece: Text?, weaver: Text?) -> Bool {
@@ -38,7 +63,9 @@ pub fn Plan.new(design: Design) -> Plan {
   claim if fails { most_cm(design.jobs) > 1 << 56 }
   claim if succeeds { result.warps.size + result.refusals.size == design.jobs.size }
   claim if succeeds {
-    result.title == design.title and result.yarns == design.yarns
+    result.title == design.title
+      and result.yarns == design.yarns
+      and result.is_asymmetric == design.is_asymmetric
   }
 
   // Each job that can be made has a warp, and each other has a refusal, once and in order.
@@ -87,6 +114,7 @@ pub fn Plan.new(design: Design) -> Plan {
   Plan {
     title: design.title,
     yarns: design.yarns,
+    is_asymmetric: design.is_asymmetric,
     warps,
     refusals,
     order: order.lines(warps, design.yarns),

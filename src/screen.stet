@@ -18,7 +18,7 @@ fn sheet(warp: Warp, plan: Plan) -> Text {
   """
     {title}
     {"=".repeat(unicode.display_width(title))}
-    {wording.instructions(warp).join("\n")}
+    {wording.instructions(warp, plan).join("\n")}
 
     {aligned(wording.steps(warp, plan.yarns))}{wording.final_count(warp, plan.yarns)}
 

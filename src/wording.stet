@@ -4,7 +4,7 @@ import ./bands { Color }
 import ./design { Cm, Job, Weaver, Yarn }
 import ./fitting { Refusal, Warp }
 import ./order { Line }
-import ./plan { Plan }
+import ./plan { Mismatch, Plan }
 import ./winding
 
 pub data Table { headings: List<Text>, alignments: List<Align>, rows: List<Row> }
@@ -39,7 +39,7 @@ pub fn caption(warp: Warp) -> Text {
 }
 
 // What a weaver needs to know before she winds.
-pub fn instructions(warp: Warp) -> List<Text> {
+pub fn instructions(warp: Warp, plan: Plan) -> List<Text> {
   job = warp.job
   size = warp.threads.size
   density = job.weaver.density.text().without_trailing_zeros()
@@ -60,7 +60,22 @@ pub fn instructions(warp: Warp) -> List<Text> {
     lines.push("It reads the same from both edges. The center is {center}.")
   }
 
+  if lopsidedness(warp, plan) is some(words) { lines.push("It {words}") }
   lines
+}
+
+// Returns a line for each warp that's lopsided by mistake.
+pub fn warnings(plan: Plan) -> List<Text> {
+  plan.warps.filter_map(warp => {
+    words = try lopsidedness(warp, plan)
+    "{warp.job.label()} {words} If that's meant, write `warp asymmetric`."
+  })
+}
+
+fn lopsidedness(warp: Warp, plan: Plan) -> Text? {
+  Mismatch { thread, from_left, from_right } = try plan.mismatch_to_warn_of(warp)
+  "does NOT read the same from both edges: thread {thread} is {plan.yarns[from_left].name} "
+    + "from the left and {plan.yarns[from_right].name} from the right."
 }
 
 pub fn steps(warp: Warp, yarns: [Yarn]) -> Table {
