@@ -283,6 +283,42 @@ test "a warning is shown even if the booklet goes into a closed pipe" with scena
   })
 }
 
+test "a fixed center that reads the same both ways is wound" with scenarios {
+  warp = `warp { mirror { 2..10 q'an } around fixed { repeat 2 { 1 b  2 a }  1 b } }`
+  with_belt(belt_text("2.1", warp), () => {
+    expected = """
+      Test: belt by Juana
+      ===================
+      Wind 1 warp of 21 threads, with each thread 140 cm long.
+      At 10 threads/cm it weaves 2.1 cm wide (2.1 cm asked for).
+      Tie a counting cord at each checkpoint, every 40 threads.
+      It reads the same from both edges. The center is thread 11.
+
+      Wind  Yarn  From  To  Checkpoint
+         7  q'an     1   7
+         1  b        8   8
+         2  a        9  10
+         1  b       11  11
+         2  a       12  13
+         1  b       14  14
+         7  q'an    15  21  tie 1: 21 wound
+      -------------------------------------
+      Final count: 4 a + 3 b + 14 q'an = 21 threads.
+
+      """
+    expect run_command("sheets d.warp") == CommandResult { stdout: expected }
+  })
+}
+
+test "a fixed center that's lopsided is refused, with advice" with scenarios {
+  with_belt(belt_text("2", `warp { mirror { 2..10 q'an } around fixed { 1 b  2 a  2 b } }`), () => {
+    expect run_command("sheets d.warp") == rejected(
+      "d.warp:7:37: a center has to read the same both ways, "
+        + "so make it a stripe, a mirror, a `fixed` band that does, or a repeat of one"
+    )
+  })
+}
+
 // The rest take drawn designs from the text of a file to what's printed, and compare that with a
 // model. To see the file for a seed that fails, put `trace(design.file())` in `with_design`.
 
