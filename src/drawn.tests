@@ -182,13 +182,24 @@ fn draw_row(edit rng: Rng, depth: Int, can_stretch: Bool) -> List<Band> {
 
 // Draws a band that can be a mirror's center.
 fn draw_symmetric(edit rng: Rng, depth: Int, can_stretch: Bool) -> Band {
-  match if depth == 0 { 0 } else { rng.below(6) } {
+  match if depth == 0 { 0 } else { rng.below(8) } {
     0..=2 => :stripe(draw_range(edit rng, can_stretch, 9), rng.below(yarn_names.size))
     3 => :repeat(draw_range(edit rng, can_stretch, 4), [
       draw_symmetric(edit rng, depth - 1, can_stretch),
     ])
+    4 => :fixed(draw_palindrome(edit rng, depth - 1))
+    5 => :repeat(draw_range(edit rng, can_stretch, 4), draw_palindrome(edit rng, depth - 1))
     else => draw_mirror(edit rng, depth - 1, can_stretch)
   }
+}
+
+// Draws bands with no range, and then spells out their threads backward, as plain stripes.
+fn draw_palindrome(edit rng: Rng, depth: Int) -> List<Band> {
+  row = draw_row(edit rng, depth, can_stretch: false)
+  backward = all_warps(row)[0].reversed()
+  row + backward[rng.below(2)..]
+    .chunks_by(color => color)
+    .map(run => Band.stripe(Range { least: run.size, most: run.size }, run[0]))
 }
 
 fn draw_mirror(edit rng: Rng, depth: Int, can_stretch: Bool) -> Band {
@@ -290,7 +301,7 @@ pub fn draw(seed: Int) -> Design {
 // The tests that use these designs would still pass if they were all alike.
 test "drawn designs have every outcome" {
   var kinds = Map<Text, Int>()
-  for seed in 0..100 {
+  for seed in 0..400 {
     design = draw(seed)
     for job in design.jobs() {
       kinds.increment(match design.outcome(job) {
@@ -300,7 +311,7 @@ test "drawn designs have every outcome" {
     }
   }
 
-  expect kinds.size == 5 and kinds.all((_, count) => count >= 5)
+  expect kinds.size == 5 and kinds.all((_, count) => count >= 20)
 }
 
 test "drawn warps are lopsided or not, whatever their files say" {
