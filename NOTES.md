@@ -5,7 +5,7 @@
 
 ## Rules that must always hold
 1. The stripes on my sheet add up exactly to the warp's thread count, and each checkpoint tells me how many threads I have really wound.
-2. A mirrored design reads the same from both edges.
+2. A warp that's all in one `mirror` reads the same from both edges, whatever center is accepted.
 3. A fixed band never changes, and no other band stretches past its range.
 4. I'm never given a warp that's wider than my loom, or that misses the piece's width by more than its tolerance.
 5. A width is refused only if there's no way to make it. The widths that I'm offered instead work, and are the nearest that do.
@@ -27,6 +27,7 @@
 - Two ranges that are written alike may come out different. Only `mirror` and `repeat` keep bands equal.
 - A warp is lopsided by its fitted threads, however its bands were written, so one design can get a warning at one width and none at another. Two yarns differ even if they have one color. Warnings come in job order.
 - `warp asymmetric` only stops the warnings. A warp that still reads the same from both edges keeps its line about the center.
+- Several bands in a row make a center only if they have no range and at most 100,000 threads. A larger row gets the same message as a lopsided one. `2..2` isn't a range.
 - A fixed band is wound once for each time that a repeat around it runs, and backward in a mirror's second half.
 - Neighboring stripes of one yarn are one step on a sheet. A stripe that crosses a checkpoint is split there, and the last thread is always a checkpoint.
 - A thread's length is the piece's length, plus take-up on that, plus the weaver's waste, rounded up to a centimeter.

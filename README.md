@@ -63,7 +63,7 @@ Declare a name before you use it, and put it in quotes if it has spaces. The war
 | `20..40 grana` | A stripe that stretches from 20 to 40 threads. To stretch in pairs, write `repeat 10..20 { 2 grana }`. |
 | `repeat 5 { … }`, `repeat 3..12 { … }` | The same bands again and again. Every repeat comes out identical. |
 | `mirror { … }` | The bands, and then the same threads backward. Put the whole warp in one to make it read the same from both edges. |
-| `mirror { … } around 1 crudo` | The same, with a center that's wound once. It's just the next band, which can be a stripe, a mirror, or a repeat of one. Any band after that is outside the mirror. |
+| `mirror { … } around 1 crudo` | The same, with a center that's wound once. It's just the next band, which can be a stripe, a mirror, a band with no range whose threads read the same both ways, such as `fixed { 1 añil  2 crudo  1 añil }`, or a repeat of any of those. Any band after that is outside the mirror. |
 | `fixed { … }` | Bands that must never change. A range inside them is an error. |
 
 If a warp is meant to be lopsided, write `warp asymmetric { … }`. It has the same threads, and gets no warning.

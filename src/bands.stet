@@ -113,11 +113,52 @@ pub fn is_fixed(band: Band) -> Bool {
   }
 }
 
-// Whether the band's shape makes it read the same from both edges, however it's stretched.
+// Returns the layout that has the least of every span. A fixed band has no other.
+fn narrowest(band: Band) -> Layout {
+  claim follows(result, band)
+
+  match band {
+    :nothing => :nothing
+    :stripe(color, span) => :stripe(color, span.least)
+    :pair(left, right) => :pair(Frozen.of(narrowest(left)), Frozen.of(narrowest(right)))
+    :repeat(span, body) => :repeat(span.least, Frozen.of(narrowest(body)))
+    :mirror(side, center) => :mirror(Frozen.of(narrowest(side)), Frozen.of(narrowest(center)))
+  }
+}
+
+// Returns none if no loom could hold the layout. Nested repeats can make more than an Int holds.
+fn count_within_limit(layout: Layout) -> Size? {
+  claim if result is some(count) {
+    count == thread_count(layout) and count <= max_count
+  } else {
+    thread_count(layout) > max_count
+  }
+
+  count: Size = match layout {
+    :nothing => 0
+    :stripe(_, threads) => threads
+    :pair(left, right) => (try count_within_limit(left)) + (try count_within_limit(right))
+    :repeat(times, body) => times * (try count_within_limit(body))
+    :mirror(side, center) => 2 * (try count_within_limit(side)) + (try count_within_limit(center))
+  }
+
+  if count <= max_count { count } else { none }
+}
+
+// Whether the band has just one row of threads, which a loom could hold and is symmetric.
+fn is_fixed_and_symmetric(band: Band) -> Bool {
+  if not is_fixed(band) { return false }
+  layout = narrowest(band)
+  if count_within_limit(layout) is none { return false }
+  threads = expand(layout)
+  threads == threads.reversed()
+}
+
+// Whether the band is known to read the same from both edges, however it's stretched.
 pub fn is_mirrored(band: Band) -> Bool {
   match band {
     :nothing | :stripe(_, _) => true
-    :pair(_, _) => false
+    :pair(_, _) => is_fixed_and_symmetric(band)
     :repeat(_, body) => is_mirrored(body)
     :mirror(_, center) => is_mirrored(center)
   }
@@ -147,6 +188,8 @@ pub proof fn fixed_bands_never_change(band: Band, one: Layout, other: Layout) {
 pub proof fn mirrored_bands_read_the_same_from_both_edges(band: Band, layout: Layout) {
   require is_mirrored(band), follows(layout, band)
   claim threads_of(layout).reversed() == threads_of(layout)
+
+  if band is :pair(_, _) { fixed_bands_never_change(band, layout, narrowest(band)) }
 
   // The induction ends at a stripe, which is one thread repeated.
   if layout is :stripe(color, threads) { repeating_keeps_symmetry([color], threads) }

@@ -73,16 +73,17 @@ fn read_mirror(edit input: Scanner, yarns: Names) -> Band {
   claim if succeeds { bands.is_mirrored(result) }
 
   side = read_group(edit input, yarns)
-  if not eat_keyword(edit input, "around") { return :mirror(side, :nothing) }
-
+  has_center = eat_keyword(edit input, "around")
   start = next_offset(edit input)
-  center = read_band(edit input, yarns)
-  if not bands.is_mirrored(center) {
+  center: Band = if has_center { read_band(edit input, yarns) } else { :nothing }
+  band = Band.mirror(side, center)
+  if not bands.is_mirrored(band) {
     fail input.error_at(
       start,
-      "a center has to read the same both ways, so make it a stripe, a mirror or a repeat of one",
+      "a center has to read the same both ways, "
+        + "so make it a stripe, a mirror, a `fixed` band that does, or a repeat of one",
     )
   }
 
-  :mirror(side, center)
+  band
 }
