@@ -179,6 +179,16 @@ test "a booklet has the previews, the sheets, the order and the refusals" with s
   })
 }
 
+// A browser prints a table's `thead` again on each page.
+test "each printed page of a sheet says whose it is" with scenarios {
+  with_tool(() => {
+    expect run_command("booklet belt.warp --piece belt --weaver Rosa --out out.html")
+      == CommandResult {}
+    steps = saved_booklet().cut_text(`class="steps"`).1 else panic("there's a sheet")
+    expect steps.cut_text("</thead>").0.contains("Little belt: belt by Rosa")
+  })
+}
+
 test "a name can't put markup in the booklet" with scenarios {
   with_tool(() => {
     scenarios.write_file(
