@@ -77,6 +77,7 @@ fn picture(svg: Node) -> Picture {
 
 pub data Section {
   page: Page,
+  running_titles: List<Text>,  // what's above the table's columns on each page that it's printed on
   pictures: List<Picture>,
   captions: List<Text>,
   swatches: List<List<Text>>,  // the colors at the start of each row of the table
@@ -93,7 +94,11 @@ fn row(tr: Node) -> Row {
 fn section(node: Node) -> Section {
   blocks = node.all(["p", "table"])
   table_at = blocks.find_where(block => block.tag.name == "table") else panic("there's a table")
-  rows = node.only(["table"]).all(["tr"])
+  table = node.only(["table"])
+  head = table.only(["thead"]).all(["tr"])
+  titles = head[..head.size - 1].map(tr => tr.only(["th"]))
+  rows = table.all(["tr"])[titles.size..]
+  expect titles.all(title => title.number("colspan") == rows[0].children.size)
   Section {
     page: Page {
       title: node.only(["h1", "h2"]).words(),
@@ -101,6 +106,7 @@ fn section(node: Node) -> Section {
       rows: rows.map(tr => row(tr)),
       below: blocks[table_at + 1..].map(block => block.words()),
     },
+    running_titles: titles.map(title => title.words()),
     pictures: node.all(["svg"])
       .filter(svg => svg.attribute("class") == "cloth")
       .map(svg => picture(svg)),

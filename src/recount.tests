@@ -231,8 +231,10 @@ pub fn Expected.check_booklet(self, booklet: Booklet) -> List<List<Int>> {
   @check_overview(cover.page.rows)
   expect cover.captions == @made.map(made => made.caption())
   expect cover.pictures.size == @made.size
+  expect cover.running_titles.is_empty() and order.running_titles.is_empty()
 
   for at, made in @made {
+    expect sheets[at].running_titles == ["{@design.title}: {made.job.label()}"]
     @check_swatches(sheets[at], name_column: 1)
     [full] = sheets[at].pictures else panic("a sheet has one picture")
     scaled = cover.pictures[at]
