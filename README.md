@@ -11,7 +11,7 @@ Build it with `stet release -o out/warp`, and then try:
     out/warp order examples/atitlan.warp      # the cones to buy of each color
     out/warp booklet examples/atitlan.warp --out out/atitlan.html
 
-The booklet has all of the others. Open it in a browser and print it. `--piece` and `--weaver` work with every command, and each can be given once.
+The booklet has all of the others. Open it in a browser and print it. On each page of a sheet, the table's heading names the design, the piece and the weaver. `--piece` and `--weaver` work with every command, and each can be given once.
 
 A width that can't be made is refused, and the other warps are still written:
 
@@ -94,7 +94,7 @@ That each stripe's yarn is declared, that a `fixed` band has no range, and that 
 The rest is only tested. Most of those tests write small random designs as files, run the commands, and compare what comes out with a slow model that lists every possible warp:
 - Reading the file, whatever its comments and line breaks, choosing jobs by `--piece` and `--weaver`, the words of a warning or a refusal, reporting them from every command, even when the output is lost, and typing an offered width back into the file.
 - The printed sheets. The tests wind each one, step by step, and recount the printed order from what they wound.
-- The booklet's steps, warnings, order and refusals, which are recounted in the same way, and the color of every thread in its pictures and of every swatch.
+- The booklet's steps, warnings, order and refusals, which are recounted in the same way, the names in each sheet's table heading, and the color of every thread in its pictures and of every swatch.
 - The colors of the terminal's previews.
 - That the most even layout is taken, by the rule above.
 

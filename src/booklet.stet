@@ -53,12 +53,13 @@ fn previews_to_scale(plan: Plan) -> List<Html> {
 }
 
 fn sheet(warp: Warp, plan: Plan) -> Html {
+  title = "{plan.title}: {warp.job.label()}"
   """
     <section>
-    <h2>{plan.title}: {warp.job.label()}</h2>
+    <h2>{title}</h2>
     {preview.svg(warp, plan.yarns, 1.0)}
     {paragraphs(wording.instructions(warp, plan))}
-    <div class="steps">{grid(wording.steps(warp, plan.yarns), plan.yarns)}</div>
+    <div class="steps">{grid(wording.steps(warp, plan.yarns), plan.yarns, title)}</div>
     <p><b>{wording.final_count(warp, plan.yarns)}</b></p>
     </section>
 
@@ -79,14 +80,21 @@ fn paragraphs(lines: [Text]) -> List<Html> { lines.map(line => paragraph(line)) 
 
 fn paragraph(line: Str) -> Html { "<p>{line}</p>" }
 
-fn grid(table: Table, yarns: [Yarn]) -> Html {
+// A browser prints the `thead` again on each page, so a title there tells whose a loose page is.
+fn grid(table: Table, yarns: [Yarn], title: Str? = none) -> Html {
+  title_row: Html = if title is some(words) {
+    "<tr><th class='left' colspan='{table.headings.size + 1}'>{words}</th></tr>"
+  } else {
+    ""
+  }
+
   var headings = List<Html>()
   for at, heading in table.headings {
     headings.push("<th class='{table.alignments[at].name}'>{heading}</th>")
   }
 
   rows = table.rows.map(row => grid_row(row, table.alignments, yarns))
-  "<table><thead><tr><th></th>{headings}</tr></thead><tbody>\n{rows}</tbody></table>"
+  "<table><thead>{title_row}<tr><th></th>{headings}</tr></thead><tbody>\n{rows}</tbody></table>"
 }
 
 fn grid_row(row: Row, alignments: [Align], yarns: [Yarn]) -> Html {
