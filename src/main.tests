@@ -329,6 +329,31 @@ test "a fixed center that's lopsided is refused, with advice" with scenarios {
   })
 }
 
+test "a name is found with another apostrophe, and printed as it was declared" with scenarios {
+  text = belt_text("2", `warp { mirror { 4 q’an  2..10 a } around 2 Qʼan }`)
+  with_belt(text.replace("Juana", "B'eleje'"), () => {
+    expected = """
+      Test: yarn order
+
+      Yarn  Length  Weight        Buy  Left over
+      a       14 m     2 g  1 × 100 g       98 g
+      q'an    14 m     2 g  1 × 100 g       98 g
+
+      This is warp yarn only, with take-up and loom waste. Weft is extra.
+      For: 1 × belt by B'eleje'.
+
+      """
+    expect run_command("order d.warp --weaver b’eleje’") == CommandResult { stdout: expected }
+  })
+}
+
+test "a name with another apostrophe is a duplicate" with scenarios {
+  second = `yarn q’an { color #ffff00 runs 10000 m/kg cone 100 g }`
+  with_belt(belt_text("2", `warp { 20 a }`).replace("weaver", "{second}\nweaver"), () => {
+    expect run_command("order d.warp") == rejected("d.warp:5:6: there's already a yarn named q’an")
+  })
+}
+
 // The rest take drawn designs from the text of a file to what's printed, and compare that with a
 // model. To see the file for a seed that fails, put `trace(design.file())` in `with_design`.
 
