@@ -354,6 +354,58 @@ test "a name with another apostrophe is a duplicate" with scenarios {
   })
 }
 
+const apostrophes: List<Text> = ["'", "’", "ʼ"]
+
+// An apostrophe can go at each star.
+const name_patterns: List<Text> = ["q*an", "*aq", "b*eleje*", `"k*o ja*"`]
+
+// Declares a yarn, a weaver and a piece with one name, and then uses them by another.
+fn one_name_text(declared: Str, used: Str) -> Text {
+  belt_text("2", "warp \{ 20 {used} }  make 1 {used} by {used}")
+    .replace("yarn q'an", "yarn {declared}")
+    .replace("weaver Juana", "weaver {declared}")
+    .replace("piece belt", "piece {declared}")
+}
+
+test "wherever a name is used, its kind of apostrophe changes nothing" with scenarios {
+  pattern = each(name_patterns)
+  declared = pattern.replace("*", each(apostrophes))
+  used = pattern.replace("*", each(apostrophes))
+  typed = "\"{used.trim_chars(`"`)}\""
+  with_belt(one_name_text(declared, declared), () => {
+    plain = run_command("sheets d.warp")
+    name = declared.trim_chars(`"`)
+    expect plain.stdout.starts_with("Test: {name} by {name}\n")
+    expect plain.stdout.ends_with("20 {name} = 20 threads.\n")
+
+    scenarios.write_file("d.warp", one_name_text(declared, used))
+    expect run_command("sheets d.warp --piece {typed} --weaver {typed}") == plain
+  })
+}
+
+test "no name can be declared again with any kind of apostrophe" with scenarios {
+  pattern = each(name_patterns)
+  first = pattern.replace("*", each(apostrophes))
+  second = pattern.replace("*", each(apostrophes))
+  with_belt("", () => {
+    for kind in ["yarn", "weaver", "piece"] {
+      scenarios.write_file("d.warp", "{one_name_text(first, first)}{kind} {second}")
+      outcome = run_command("fit d.warp")
+      expect outcome.exit_code == 2 and outcome.stderr.contains("there's already a {kind} named")
+    }
+  })
+}
+
+test "a name without its apostrophe is another name" with scenarios {
+  declared = "q{each(apostrophes)}an"
+  with_belt(one_name_text(declared, declared), () => {
+    expect run_command("fit d.warp {each("--piece", "--weaver")} qan")
+      == rejected("d.warp: nothing to be made matches that --piece or --weaver")
+    scenarios.write_file("d.warp", one_name_text(declared, "qan"))
+    expect run_command("fit d.warp") == rejected("d.warp:7:11: no yarn named qan is declared above")
+  })
+}
+
 // The rest take drawn designs from the text of a file to what's printed, and compare that with a
 // model. To see the file for a seed that fails, put `trace(design.file())` in `with_design`.
 
