@@ -1,7 +1,7 @@
 # Notes
 
 ## Open questions about the spec
-- **Should `q'an`, `q’an` and `qʼan` be one name?** Here they're three, so using one where another was declared is a mistake in the file. They could match, as capitals do.
+- **Should `‘` be an apostrophe too?** A phone may type that opening quote at the start of a word. Here only `'`, `’` and `ʼ` are, so a name with `‘` needs quotes, and is another name.
 
 ## Rules that must always hold
 1. The stripes on my sheet add up exactly to the warp's thread count, and each checkpoint tells me how many threads I have really wound.
@@ -33,7 +33,7 @@
 - A thread's length is the piece's length, plus take-up on that, plus the weaver's waste, rounded up to a centimeter.
 - The order pools each color across the weavers, and then rounds up to whole meters, grams and cones. What's left over is the cones' weight less those grams. The order has no weft and no allowance for mistakes. With `--piece` or `--weaver`, it covers just those warps.
 - A `//` comment runs to the end of its line. A line ends at LF, CR LF, CR, a vertical tab, a form feed, U+0085, U+2028 or U+2029.
-- Names match whatever their case, but accents count.
+- Names match whatever their case, but accents count. `'`, `’` and `ʼ` are one letter, which can also begin a name, so declaring both `q'an` and `q’an` is a duplicate. `qan` is another name. The same goes for `--piece` and `--weaver`, and a name is printed as it was declared.
 - A piece and a weaver can be paired in only one `make` line.
 - Lengths and densities have at most two decimal places, even if the rest are zeros, so `1.200 cm` is refused. Numbers go up to 100,000, and so do the threads on a loom. Take-up goes up to 100%, and bands nest 100 deep.
 - A booklet replaces the file that `--out` names, unless that's the design itself.

@@ -55,7 +55,7 @@ warp {
 make 6 scarf by Juana     // with no make lines, each weaver makes one of each piece
 ```
 
-Declare a name before you use it, and put it in quotes if it has spaces. The warp lists bands from the left edge, and they nest:
+Declare a name before you use it, and put it in quotes if it has spaces. Capitals don't matter, and `'`, `’` and `ʼ` are one letter. The warp lists bands from the left edge, and they nest:
 
 | Band | Meaning |
 |-|-|
@@ -98,6 +98,6 @@ The rest is only tested. Most of those tests write small random designs as files
 - The colors of the terminal's previews.
 - That the most even layout is taken, by the rule above.
 
-Examples test the messages for mistakes in a file, and that a booklet never replaces its design. A simulation with crashes and a failing disk tests that it's saved whole or not at all. test/run.sh runs the built program, and recounts a sheet and a booklet of 100,000 threads.
+Examples test the messages for mistakes in a file, that every kind of apostrophe matches every other, and that a booklet never replaces its design. A simulation with crashes and a failing disk tests that it's saved whole or not at all. test/run.sh runs the built program, and recounts a sheet and a booklet of 100,000 threads.
 
 The booklet's page layout hasn't been tried in a browser. The tests read its HTML, and not its style sheet.

@@ -1,9 +1,9 @@
 // The jobs that were asked for, each fitted or refused.
-import unicode
 import ./bands { Color }
 import ./design { Design, Job, Yarn }
 import ./fitting { Refusal, Warp, can_make }
 import ./order
+import ./tokens
 
 // Every command prints from this, and no other module can build or change one.
 pub type Plan {
@@ -51,7 +51,7 @@ pub fn is_selected(job: Job, piece: Text?, weaver: Text?) -> Bool {
 
 fn matches(name: Str, wanted: Text?) -> Bool {
   typed = wanted else return true
-  unicode.name_key(typed) == unicode.name_key(name)
+  tokens.name_key(typed) == tokens.name_key(name)
 }
 
 // What these jobs would take if each filled its loom.

@@ -31,12 +31,18 @@ pub fn eat_keyword(edit input: Scanner, keyword: Str) -> Bool {
   input.eat_keyword(keyword, letters)
 }
 
-// Mayan languages spell with an apostrophe, as in q'an.
+// Mayan languages spell with an apostrophe, as in q'an. Unicode counts only ʼ as a letter.
+fn is_letter(c: Char) -> Bool { unicode.is_letter(c) or c is '\'' | '’' }
+
 fn is_word_char(c: Char) -> Bool {
-  unicode.is_letter(c)
+  is_letter(c)
     or unicode.category(c) is :nonspacing_mark | :spacing_mark
-    or c is '0'..='9' | '-' | '_' | '\'' | '’'
+    or c is '0'..='9' | '-' | '_'
 }
+
+// Names match if their keys are equal. Case doesn't matter, and nor does the kind of apostrophe,
+// since phones swap one for another.
+pub fn name_key(name: Str) -> Text { unicode.name_key(name).replace("’", "'").replace("ʼ", "'") }
 
 pub fn read_word(edit input: Scanner) -> Text {
   _ = input.skip_to_token()
@@ -46,7 +52,7 @@ pub fn read_word(edit input: Scanner) -> Text {
 // Reads one word that begins with a letter, or several in quotes.
 pub fn read_name(edit input: Scanner, kind: Str) -> Text {
   start = next_offset(edit input)
-  if input.peek() is some(first) and unicode.is_letter(first) { return read_word(edit input) }
+  if input.peek() is some(first) and is_letter(first) { return read_word(edit input) }
   if not input.eat("\"") { fail input.error("expected the name of a {kind}") }
 
   name =
@@ -65,7 +71,7 @@ pub fn read_count(edit input: Scanner) -> Count {
   fail input.error_at(start, "expected a whole number from 1 to {max_count}")
 }
 
-// The yarns, weavers or pieces that have been declared so far. Case doesn't matter in their names.
+// The yarns, weavers or pieces that have been declared so far.
 pub type Names { kind: Text, positions: Map<Text, Size> }
 
 pub fn Names.new(kind: Str) -> Names { Names { kind, positions: Map() } }
@@ -74,7 +80,7 @@ pub fn Names.new(kind: Str) -> Names { Names { kind, positions: Map() } }
 pub fn Names.read_new(edit self, edit input: Scanner) -> Text {
   start = next_offset(edit input)
   name = read_name(edit input, @kind)
-  key = unicode.name_key(name)
+  key = name_key(name)
   if @positions.has(key) {
     fail input.error_at(start, "there's already a {@kind} named {name}")
   }
@@ -87,6 +93,6 @@ pub fn Names.read_new(edit self, edit input: Scanner) -> Text {
 pub fn Names.read_known(self, edit input: Scanner) -> Size {
   start = next_offset(edit input)
   name = read_name(edit input, @kind)
-  @positions.get(unicode.name_key(name))
+  @positions.get(name_key(name))
     else fail input.error_at(start, "no {@kind} named {name} is declared above")
 }
