@@ -81,7 +81,8 @@ The proofs start from a design that has been read, with its jobs chosen by `--pi
 - Each job gets one warp or one refusal, in the order of the jobs. It gets a warp exactly when some stretching of the bands fits the weaver's loom and is within the piece's tolerance, with the width rounded to 0.01 cm.
 - A warp has the design's stripes in order, each within its range, and they add up exactly to its thread count. It fits the loom, and is within the tolerance.
 - No workable thread count is nearer to the piece's width than the one that's taken. A tie goes to the narrower.
-- A band with no ranges has the same threads at every width, and a `mirror` reads the same from both edges. So does a warp that's all in one `mirror`.
+- A band with no ranges has the same threads at every width, and a `mirror` reads the same from both edges. So does a warp that's all in one `mirror`, whatever center is accepted.
+- A band fails the check for `fixed` only if it has a range. The check for a center passes every stripe, every band with no range and up to 100,000 threads that read the same both ways, and every repeat of, or mirror around, a band that it passes. That the file's reader refuses no others is only tested.
 - A warp is found to need a warning exactly when its threads don't read the same from both edges and the design isn't `asymmetric`. The thread that's found is the first that differs, with its color from each edge.
 - The thread counts that a refusal offers can be wound, and none that can is nearer on its side of the width.
 - If the same weaver asks for an offered width, it's accepted at any tolerance, and comes out that wide. Up to 100 threads/cm it has the offered thread count too. Above that, several counts round to one width.

@@ -204,3 +204,43 @@ pub proof fn mirrored_bands_read_the_same_from_both_edges(band: Band, layout: La
     mirrored_bands_read_the_same_from_both_edges(inner, center)
   }
 }
+
+// The rest say that no good band is refused.
+
+// Only a range lets a band be laid out in two ways.
+pub proof fn only_ranges_keep_a_band_from_being_fixed(band: Band) {
+  require not is_fixed(band)
+  claim any one: Layout, other: Layout {
+    follows(one, band) and follows(other, band) and one != other
+  }
+
+  ends_differ_unless_fixed(band)
+}
+
+pub proof fn symmetric_fixed_bands_can_be_centers(band: Band, layout: Layout) {
+  require is_fixed(band), follows(layout, band), thread_count(layout) <= 100_000
+  require threads_of(layout).reversed() == threads_of(layout)
+  claim is_mirrored(band)
+
+  if band is :pair(_, _) { fixed_bands_never_change(band, layout, narrowest(band)) }
+  if band is :repeat(_, inner) and layout is :repeat(times, body) {
+    symmetric_repeats_have_symmetric_bodies(threads_of(body), times)
+    symmetric_fixed_bands_can_be_centers(inner, body)
+  }
+
+  if band is :mirror(_, inner) and layout is :mirror(side, center) {
+    symmetric_mirrors_have_symmetric_centers(threads_of(side), threads_of(center))
+    symmetric_fixed_bands_can_be_centers(inner, center)
+  }
+}
+
+// A stripe can be a center, and so can a repeat of any center or a mirror around one.
+pub proof fn centers_can_stretch_and_nest(band: Band) {
+  require match band {
+    :nothing | :stripe(_, _) => true
+    :pair(_, _) => false
+    :repeat(_, inner) | :mirror(_, inner) => is_mirrored(inner)
+  }
+
+  claim is_mirrored(band)
+}

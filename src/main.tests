@@ -293,6 +293,19 @@ test "a warning is shown even if the booklet goes into a closed pipe" with scena
   })
 }
 
+test "a fixed band can hold a long repeat" with scenarios {
+  with_belt(belt_text("4", `warp { mirror { fixed { repeat 5 { 2 a  2 b } } } }`), () => {
+    expected = """
+      Test
+
+      Piece  Weaver  Make  Threads  Width  Asked for
+      belt   Juana      1       40   4 cm       4 cm
+
+      """
+    expect run_command("fit d.warp") == CommandResult { stdout: expected }
+  })
+}
+
 test "a fixed center that reads the same both ways is wound" with scenarios {
   warp = `warp { mirror { 2..10 q'an } around fixed { repeat 2 { 1 b  2 a }  1 b } }`
   with_belt(belt_text("2.1", warp), () => {

@@ -123,6 +123,24 @@ fn Row.after(self, step: Step) -> Row {
   }
 }
 
+test "a row can be fixed, however large, just if it has no range" (first: Count, steps: Steps) {
+  var row = stripe_row(0, first)
+  var stretchy = Row { text: "1..2 añil", backward: "1..2 añil", threads: none }
+  for step in steps {
+    row = row.after(step)
+    stretchy = stretchy.after(step)
+  }
+
+  expect parse("\{ fixed \{ {row.text} } }") == parse("\{ {row.text} }")
+  for text in [
+    stretchy.text,
+    "repeat 1..2 \{ {row.text} }",
+    "mirror \{ {row.text} } around 1..2 añil",
+  ] {
+    expect problem("\{ fixed \{ {text} } }").ends_with("a fixed band can't have a range inside it")
+  }
+}
+
 fn problem_with_center(center: Str) -> Text {
   problem("\{ mirror \{ 1..9 añil } around {center} }")
 }
@@ -150,6 +168,18 @@ test "a row with no range can be a center, or be repeated in one, just if it's s
       expect found == "no problem"
     } else {
       expect found.contains("a center has to read the same both ways")
+    }
+  }
+}
+
+test "a stripe can be a center at any size, and so can a repeat or a mirror of one" (
+  a: Count,
+  b: Count,
+) {
+  for count in ["{a}", "{min(a, b)}..{max(a, b)}"] {
+    one = "{count} q'an"
+    for center in [one, "repeat {count} \{ {one} }", "mirror \{ {b} añil {one} } around {one}"] {
+      expect problem_with_center(center) == "no problem"
     }
   }
 }

@@ -15,3 +15,37 @@ proof fn repeating_keeps_symmetry(threads: [Color], times: Int) {
     repeats_commute(threads, times - 1)
   }
 }
+
+proof fn symmetric_repeats_have_symmetric_bodies(threads: [Color], times: Int) {
+  require times >= 1, repeated(threads, times).reversed() == repeated(threads, times)
+  claim threads.reversed() == threads
+
+  repeats_commute(threads, times - 1)
+  prove repeated(threads, times)[..threads.size] == threads
+  prove repeated(threads, times).reversed()[..threads.size] == threads.reversed()
+}
+
+proof fn symmetric_mirrors_have_symmetric_centers(side: [Color], center: [Color]) {
+  require (side + center + side.reversed()).reversed() == side + center + side.reversed()
+  claim center.reversed() == center
+
+  prove (side + center + side.reversed())[side.size..side.size + center.size] == center
+  prove (side + center + side.reversed()).reversed()[side.size..side.size + center.size]
+    == center.reversed()
+}
+
+spec fn widest(band: Band) -> Layout {
+  claim follows(result, band)
+
+  match band {
+    :nothing => :nothing
+    :stripe(color, span) => :stripe(color, span.most)
+    :pair(left, right) => :pair(Frozen.of(widest(left)), Frozen.of(widest(right)))
+    :repeat(span, body) => :repeat(span.most, Frozen.of(widest(body)))
+    :mirror(side, center) => :mirror(Frozen.of(widest(side)), Frozen.of(widest(center)))
+  }
+}
+
+proof fn ends_differ_unless_fixed(band: Band) {
+  claim is_fixed(band) or narrowest(band) != widest(band)
+}
