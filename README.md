@@ -99,6 +99,6 @@ The rest is only tested. Most of those tests write small random designs as files
 - The colors of the terminal's previews.
 - That the most even layout is taken, by the rule above.
 
-Examples test the messages for mistakes in a file, that every kind of apostrophe matches every other, and that a booklet never replaces its design. A simulation with crashes and a failing disk tests that it's saved whole or not at all. test/run.sh runs the built program, and recounts a sheet and a booklet of 100,000 threads.
+Examples test the messages for mistakes in a file, that every kind of apostrophe matches every other, and that a booklet never replaces its design. A simulation with crashes and a failing disk tests that it's saved whole or not at all. test/run.sh runs the built program, and recounts a sheet and a booklet of 100,000 threads. It tries a fixed center and a lopsided warp at that size too.
 
 The booklet's page layout hasn't been tried in a browser. The tests read its HTML, and not its style sheet.

@@ -69,6 +69,25 @@ grep -F 'viewBox="0 0 100000 1"' largest.html | tr '<' '\n' | awk -F"'" '
   }' > drawn
 cat wound wound | cmp - drawn
 
+# A center that nearly fills the loom is refused if it's lopsided, and wound if it isn't.
+with_warp() { sed "s/^warp .*/$1/" largest.warp > changed.warp; }
+with_warp 'warp { mirror { 1 blue } around fixed { repeat 33332 { 1 red  2 blue }  2 red } }'
+code=0
+"$PROGRAM" sheets changed.warp > sheet 2> err || code=$?
+test "$code" = 2
+grep -qF 'a center has to read the same both ways' err
+with_warp 'warp { mirror { 3 blue } around fixed { repeat 33331 { 1 red  2 blue }  1 red } }'
+"$PROGRAM" sheets changed.warp > sheet 2> err
+recount 100000 1
+test ! -s err
+
+# A warp that differs only in its middle two threads gets a warning.
+with_warp 'warp { 50000 red  1 blue  49999 red }'
+for command in fit sheets order preview 'booklet --out lopsided.html'; do
+  "$PROGRAM" $command changed.warp > out 2> err
+  grep -qF 'thread 50000 is red from the left and blue from the right' err
+done
+
 # A total that's too large to count is refused, and doesn't wrap around.
 for number in $(seq 60); do
   echo "piece sail$number { width 1000 cm  length 100000 cm  takeup 100% }"
