@@ -229,7 +229,6 @@ pub proof fn symmetric_fixed_bands_can_be_centers(band: Band, layout: Layout) {
   }
 
   if band is :mirror(_, inner) and layout is :mirror(side, center) {
-    symmetric_mirrors_have_symmetric_centers(threads_of(side), threads_of(center))
     symmetric_fixed_bands_can_be_centers(inner, center)
   }
 }

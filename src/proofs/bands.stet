@@ -21,17 +21,6 @@ proof fn symmetric_repeats_have_symmetric_bodies(threads: [Color], times: Int) {
   claim threads.reversed() == threads
 
   repeats_commute(threads, times - 1)
-  prove repeated(threads, times)[..threads.size] == threads
-  prove repeated(threads, times).reversed()[..threads.size] == threads.reversed()
-}
-
-proof fn symmetric_mirrors_have_symmetric_centers(side: [Color], center: [Color]) {
-  require (side + center + side.reversed()).reversed() == side + center + side.reversed()
-  claim center.reversed() == center
-
-  prove (side + center + side.reversed())[side.size..side.size + center.size] == center
-  prove (side + center + side.reversed()).reversed()[side.size..side.size + center.size]
-    == center.reversed()
 }
 
 spec fn widest(band: Band) -> Layout {
