@@ -5,7 +5,7 @@
 
 ## Rules that must always hold
 1. The stripes on my sheet add up exactly to the warp's thread count, and each checkpoint tells me how many threads I have really wound.
-2. A warp that's all in one `mirror` reads the same from both edges, whatever center is accepted.
+2. A mirrored design reads the same from both edges. So does any warp that's all in one `mirror`, whatever center is accepted.
 3. A fixed band never changes, and no other band stretches past its range.
 4. I'm never given a warp that's wider than my loom, or that misses the piece's width by more than its tolerance.
 5. A width is refused only if there's no way to make it. The widths that I'm offered instead work, and are the nearest that do.

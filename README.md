@@ -93,7 +93,7 @@ The proofs start from a design that has been read, with its jobs chosen by `--pi
 That each stripe's yarn is declared, that a `fixed` band has no range, and that a mirror's center is symmetric, is checked each time a file is read. Overflow and indexes are checked as the program runs, so the proofs don't rule out a crash.
 
 The rest is only tested. Most of those tests write small random designs as files, run the commands, and compare what comes out with a slow model that lists every possible warp:
-- Reading the file, whatever its comments and line breaks, choosing jobs by `--piece` and `--weaver`, the words of a warning or a refusal, reporting them from every command, even when the output is lost, and typing an offered width back into the file.
+- Reading the file, whatever its comments and line breaks, and whether it says `asymmetric`, choosing jobs by `--piece` and `--weaver`, the words of a warning or a refusal, reporting them from every command, even when the output is lost, and typing an offered width back into the file.
 - The printed sheets. The tests wind each one, step by step, and recount the printed order from what they wound.
 - The booklet's steps, warnings, order and refusals, which are recounted in the same way, the names in each sheet's table heading, and the color of every thread in its pictures and of every swatch.
 - The colors of the terminal's previews.
