@@ -1,26 +1,33 @@
 # Notes
 
 ## Open questions about the spec
-- **Should `‘` be an apostrophe too?** A phone may type that opening quote at the start of a word. Here only `'`, `’` and `ʼ` are, so a name with `‘` needs quotes, and is another name.
+None.
 
 ## Rules that must always hold
 1. The stripes on my sheet add up exactly to the warp's thread count, and each checkpoint tells me how many threads I have really wound.
 2. A mirrored design reads the same from both edges. So does any warp that's all in one `mirror`, whatever center is accepted.
 3. A fixed band never changes, and no other band stretches past its range.
 4. I'm never given a warp that's wider than my loom, or that misses the piece's width by more than its tolerance.
-5. A width is refused only if there's no way to make it. The widths that I'm offered instead work, and are the nearest that do.
+5. A width is refused only if no warp in my rounds can make it. The widths that I'm offered instead work in my rounds, and are the nearest that do.
 6. The yarn order never leaves us short of a color.
 7. I'm warned of every warp that doesn't read the same from both edges, unless my file says that it's meant, and never of one that does.
+8. Every step and checkpoint on my sheet is a whole number of my rounds, and winding them gives exactly the warp's threads. No band is padded or trimmed to make that so.
+9. If I give no `round`, I can wind any warp that the bands allow and my loom holds, and my sheets and refusals never speak of rounds, whatever other weavers do.
 
 ## Other rules
 - A fixed band is fixed in threads, as a tied jaspe band is. So it comes out narrower for a weaver who sets her threads closer.
-- "The weaver's limits" are the width of her loom, the range of each band that stretches, and the piece's tolerance.
+- "The weaver's limits" are the width of her loom, her round, the range of each band that stretches, and the piece's tolerance.
 - The nearest width comes before an even look, so two close widths can have very different repeats.
 - A refused width doesn't stop the rest. The other sheets are written, and the yarn order names what it leaves out.
 - Each piece has its own warp, as on a backstrap loom, so loom waste is counted for each.
 - The weavers share cones. For an order of her own, a weaver runs `order` with `--weaver`.
-- Sheets are in English and metric, and count single threads, not pairs. Names can be in any language.
-- The search has to be quick only for looms of a few thousand threads, since no real one is larger. Its time grows with the square of the threads that the loom holds.
+- Sheets are in English and metric. Names can be in any language.
+- A round has from 1 to 8 threads. A warp is workable only if each unbroken run of one yarn is whole rounds, whichever bands its threads come from.
+- Above 1 thread to a round, a sheet and a lopsided warp's warning count rounds. The `fit` table, the previews, a refusal's offers and the order always go by threads. `round 1 threads` is the same as no `round`, even with a checkpoint in `rounds`.
+- Above 1 thread to a round, a refusal's reason names the round, unless it's that the piece is wider than the loom. If no width is workable, the reason is that the bands make nothing on the loom in those rounds, even if the piece or the design is too wide as well.
+- A checkpoint is whole rounds, and at most 100,000 threads. Any other is a mistake in the file. Left out, it's 40 threads, rounded up to whole rounds.
+- A unit in the file is plural even after 1, as in `checkpoint 1 rounds`.
+- The search has to be quick only for looms of a few thousand threads, since no real one is larger. Its time grows with the square of the threads that the loom holds. A design like the example, on a loom of 3,000 threads, takes under a second in any round.
 - If two thread counts are equally near a width, the narrower wins, since it takes less yarn.
 - Widths are shown and compared to the nearest 0.01 cm, with a half going up. Above 200 threads/cm that can be 0 cm, so a piece may ask for 0 cm, and is fitted or refused like any other.
 - No stripe or repeat shrinks to nothing: a range starts at 1 or more.
@@ -33,7 +40,7 @@
 - A thread's length is the piece's length, plus take-up on that, plus the weaver's waste, rounded up to a centimeter.
 - The order pools each color across the weavers, and then rounds up to whole meters, grams and cones. What's left over is the cones' weight less those grams. The order has no weft and no allowance for mistakes. With `--piece` or `--weaver`, it covers just those warps.
 - A `//` comment runs to the end of its line. A line ends at LF, CR LF, CR, a vertical tab, a form feed, U+0085, U+2028 or U+2029.
-- Names match whatever their case, but accents count. `'`, `’` and `ʼ` are one letter, which can also begin a name, so declaring both `q'an` and `q’an` is a duplicate. `qan` is another name. The same goes for `--piece` and `--weaver`, and a name is printed as it was declared.
+- Names match whatever their case, but accents count. `'`, `’`, `‘` and `ʼ` are one letter, which can also begin a name, so declaring both `q'an` and `q’an` is a duplicate. `qan` is another name. The same goes for `--piece` and `--weaver`, and a name is printed as it was declared.
 - A piece and a weaver can be paired in only one `make` line.
 - Lengths and densities have at most two decimal places, even if the rest are zeros, so `1.200 cm` is refused. Numbers go up to 100,000, and so do the threads on a loom. Take-up goes up to 100%, and bands nest 100 deep.
 - A booklet replaces the file that `--out` names, unless that's the design itself.
