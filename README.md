@@ -55,7 +55,7 @@ warp {
 make 6 scarf by Juana     // with no make lines, each weaver makes one of each piece
 ```
 
-Declare a name before you use it, and put it in quotes if it has spaces. Capitals don't matter, and `'`, `’` and `ʼ` are one letter. The warp lists bands from the left edge, and they nest:
+Declare a name before you use it, and put it in quotes if it has spaces. Capitals don't matter, and `'`, `’`, `‘` and `ʼ` are one letter. The warp lists bands from the left edge, and they nest:
 
 | Band | Meaning |
 |-|-|

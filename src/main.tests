@@ -367,7 +367,7 @@ test "a name with another apostrophe is a duplicate" with scenarios {
   })
 }
 
-const apostrophes: List<Text> = ["'", "’", "ʼ"]
+const apostrophes: List<Text> = ["'", "’", "‘", "ʼ"]
 
 // An apostrophe can go at each star.
 const name_patterns: List<Text> = ["q*an", "*aq", "b*eleje*", `"k*o ja*"`]

@@ -32,7 +32,7 @@ pub fn eat_keyword(edit input: Scanner, keyword: Str) -> Bool {
 }
 
 // Mayan languages spell with an apostrophe, as in q'an. Unicode counts only ʼ as a letter.
-fn is_letter(c: Char) -> Bool { unicode.is_letter(c) or c is '\'' | '’' }
+fn is_letter(c: Char) -> Bool { unicode.is_letter(c) or c is '\'' | '’' | '‘' }
 
 fn is_word_char(c: Char) -> Bool {
   is_letter(c)
@@ -42,7 +42,9 @@ fn is_word_char(c: Char) -> Bool {
 
 // Names match if their keys are equal. Case doesn't matter, and nor does the kind of apostrophe,
 // since phones swap one for another.
-pub fn name_key(name: Str) -> Text { unicode.name_key(name).replace("’", "'").replace("ʼ", "'") }
+pub fn name_key(name: Str) -> Text {
+  unicode.name_key(name).replace("’", "'").replace("‘", "'").replace("ʼ", "'")
+}
 
 pub fn read_word(edit input: Scanner) -> Text {
   _ = input.skip_to_token()
