@@ -112,7 +112,7 @@ pub fn fit(band: Band, job: Job) -> Fit {
   }
 
   wanted = design.threads_within(job.piece.width, job.weaver.density)
-  choices = search.layouts(band, wanted, job.weaver.capacity())
+  choices = search.layouts(band, wanted, job.weaver.capacity(), round: 1)
   (narrower, wider) = neighbors(choices, wanted)
   threads = better_of(narrower, wider, job) else return :refused(Refusal { job, narrower, wider })
   choice = choices[threads] else panic("each neighbor has a layout")

@@ -1,11 +1,13 @@
-// Finds every thread count that a band can make, and the most even layout for each.
+// Finds every thread count that a band can make in a weaver's rounds, and the most even layout
+// for each.
 //
 // Ideally every span would be stretched by the same fraction of its range. Counts are whole, so
 // that's seldom possible, and a layout's strain measures how far it is from the ideal. Strain only
 // chooses among layouts of the same size, so the rounding of floats can't miscount a thread.
 part proofs/search
 
-import ./bands { Band, Color, Count, Layout, Span, follows, thread_count }
+import ./bands { Band, Color, Count, Layout, Span, follows, thread_count, threads_of }
+import ./rounds { Ends, Phase, Round, ends_of, is_whole_rounds, keeps_rounds }
 
 pub data Choice { layout: Frozen<Layout>, strain: F64 }
 
@@ -16,32 +18,62 @@ pub spec fn has_choice(choices: [Choice?], threads: Int) -> Bool {
   0 <= threads < choices.size and choices[threads] is not none
 }
 
-// Each choice follows the band, and has the number of threads that it's filed under.
-pub spec fn is_sound(choices: [Choice?], band: Band) -> Bool {
+pub spec fn is_allowed(layout: Layout, band: Band, start: Phase, round: Round) -> Bool {
+  follows(layout, band) and keeps_rounds(layout, band, start, round)
+}
+
+// Each choice is allowed, and has the number of threads that it's filed under.
+pub spec fn is_sound(choices: [Choice?], band: Band, start: Phase, round: Round) -> Bool {
   every threads, entry in choices {
     if entry is some(choice) {
-      follows(choice.layout, band) and thread_count(choice.layout) == threads
+      is_allowed(choice.layout, band, start, round) and thread_count(choice.layout) == threads
     }
   }
 }
 
-// No thread count that the band can make, up to the limit, is missing.
-pub spec fn is_complete(choices: [Choice?], band: Band, limit: Int) -> Bool {
+// No thread count that's allowed, up to the limit, is missing.
+pub spec fn is_complete(
+  choices: [Choice?],
+  band: Band,
+  limit: Int,
+  start: Phase,
+  round: Round,
+) -> Bool {
   every layout: Layout {
-    if follows(layout, band) and thread_count(layout) <= limit {
+    if is_allowed(layout, band, start, round) and thread_count(layout) <= limit {
       has_choice(choices, thread_count(layout))
     }
   }
 }
 
-// Returns the band's layouts of up to `limit` threads, in the proportions that suit a warp of about
-// `wanted` threads.
-pub fn layouts(band: Band, wanted: Int, limit: Count) -> Choices {
+// Returns the band's layouts that are whole rounds and have up to `limit` threads, in the
+// proportions that suit a warp of about `wanted` threads.
+pub fn layouts(band: Band, wanted: Int, limit: Count, round: Round) -> Choices {
   claim result.size <= limit + 1
-  claim is_sound(result, band)
-  claim is_complete(result, band, limit)
+  claim every threads, entry in result {
+    if entry is some(choice) {
+      follows(choice.layout, band)
+        and is_whole_rounds(threads_of(choice.layout), round)
+        and thread_count(choice.layout) == threads
+    }
+  }
 
-  choices_for(band, even_stretch(band, wanted), limit)
+  claim every layout: Layout {
+    if follows(layout, band)
+        and is_whole_rounds(threads_of(layout), round)
+        and thread_count(layout) <= limit {
+      has_choice(result, thread_count(layout))
+    }
+  }
+
+  // A warp begins with a round, and has to end with one.
+  by_phase = choices_for(band, even_stretch(band, wanted), limit, round)
+  choices = by_phase[0]
+  List.filled_by(choices.size, threads => if threads % round == 0 {
+    choices[threads]
+  } else {
+    none
+  })
 }
 
 // Returns the fraction by which every span has to stretch for the band to come nearest to `wanted`.
@@ -75,34 +107,42 @@ fn strain_of(count: Count, span: Span, stretch: F64) -> F64 {
   (F64(count) - ideal_count(span, stretch)).powi(2) / F64(span.most - span.least)
 }
 
-fn choices_for(band: Band, stretch: F64, limit: Count) -> Choices {
-  claim result.size <= limit + 1
-  claim is_sound(result, band)
-  claim is_complete(result, band, limit)
+// Returns the band's choices for each phase at which it could begin.
+fn choices_for(band: Band, stretch: F64, limit: Count, round: Round) -> List<Choices> {
+  claim result.size == round
+  claim every start, choices in result {
+    choices.size <= limit + 1
+      and is_sound(choices, band, start, round)
+      and is_complete(choices, band, limit, start, round)
+  }
 
   match band {
-    :nothing => [Choice { layout: Frozen.of(Layout.nothing), strain: 0.0 }]
-    :stripe(color, span) => stripe_choices(color, span, stretch, limit)
-    :pair(left, right) => joined_choices(
-      :pair,
-      choices_for(left, stretch, limit),
-      choices_for(right, stretch, limit),
-      limit,
-    )
-    :mirror(side, center) => joined_choices(
-      :mirror,
-      choices_for(side, stretch, limit),
-      choices_for(center, stretch, limit),
-      limit,
-    )
-    :repeat(span, body) => repeat_choices(span, choices_for(body, stretch, limit), stretch, limit)
+    :nothing => List.filled(round, [Choice { layout: Frozen.of(Layout.nothing), strain: 0.0 }])
+    :stripe(color, span) => List.filled(round, stripe_choices(color, span, stretch, limit))
+    :pair(first, second) | :mirror(first, second) => {
+      joint: Joint = if band is :pair(_, _) { :pair } else { :mirror }
+      join = Join { joint, first: ends_of(first), second: ends_of(second), round }
+      firsts = choices_for(first, stretch, limit, round)
+      seconds = choices_for(second, stretch, limit, round)
+      List.filled_by(round, start => joined_choices(join, firsts[start], seconds, start, limit))
+    }
+    :repeat(span, body) => {
+      ends = ends_of(body)
+      bodies = choices_for(body, stretch, limit, round)
+      List.filled_by(
+        round,
+        start => repeat_choices(span, ends, bodies[start], stretch, limit, start, round),
+      )
+    }
   }
 }
 
 fn stripe_choices(color: Color, span: Span, stretch: F64, limit: Count) -> Choices {
   claim result.size <= limit + 1
-  claim is_sound(result, :stripe(color, span))
-  claim is_complete(result, :stripe(color, span), limit)
+  claim every start: Phase, round: Round {
+    is_sound(result, :stripe(color, span), start, round)
+      and is_complete(result, :stripe(color, span), limit, start, round)
+  }
 
   var choices = no_choices(min(span.most, limit) + 1)
   for threads in span.least..choices.size {
@@ -137,79 +177,152 @@ spec fn Joint.band(self, first: Band, second: Band) -> Band {
   }
 }
 
-fn joined_choices(joint: Joint, firsts: [Choice?], seconds: [Choice?], limit: Count) -> Choices {
+// All that decides where in a round two bands can be joined.
+data Join { joint: Joint, first: Ends, second: Ends, round: Round }
+
+// The first band begins at `start`, the second at `middle`, and the whole stops at `end`.
+fn Join.allows(self, start: Phase, middle: Phase, end: Phase) -> Bool {
+  match @joint {
+    :pair => rounds.can_meet(@first, @second, middle)
+    :mirror => rounds.can_mirror(@first, @second, start, middle, end, @round)
+  }
+}
+
+fn joined_choices(
+  join: Join,
+  firsts: [Choice?],
+  seconds: [Choices],
+  start: Phase,
+  limit: Count,
+) -> Choices {
   claim result.size <= limit + 1
   claim every first: Band, second: Band {
-    if is_sound(firsts, first) and is_sound(seconds, second) {
-      is_sound(result, joint.band(first, second))
+    if join.first == ends_of(first)
+        and join.second == ends_of(second)
+        and is_sound(firsts, first, start, join.round)
+        and every middle in 0..join.round {
+          is_sound(seconds[middle], second, middle, join.round)
+        } {
+      is_sound(result, join.joint.band(first, second), start, join.round)
     }
   }
 
   claim every first: Band, second: Band {
-    if is_complete(firsts, first, limit) and is_complete(seconds, second, limit) {
-      is_complete(result, joint.band(first, second), limit)
+    if join.first == ends_of(first)
+        and join.second == ends_of(second)
+        and is_complete(firsts, first, limit, start, join.round)
+        and every middle in 0..join.round {
+          is_complete(seconds[middle], second, limit, middle, join.round)
+        } {
+      is_complete(result, join.joint.band(first, second), limit, start, join.round)
     }
   }
 
-  size = min(joint.copies * firsts.size + seconds.size, limit + 1)
-  List.filled_by(size, threads => best_join(joint, firsts, seconds, threads))
+  longest = seconds.max_by(choices => choices.size) else panic("a round has at least one phase")
+  size = min(join.joint.copies * firsts.size + longest.size, limit + 1)
+  List.filled_by(size, threads => best_join(join, firsts, seconds, start, threads))
+}
+
+// One way to divide some threads between two bands. The first band has `share` of them.
+data Split { share: Size, strain: F64 }
+
+// A tie goes to the split whose first band is narrower.
+fn Split.beats(self, best: Split?) -> Bool {
+  known = best else return true
+  @strain <= known.strain and (@strain < known.strain or @share < known.share)
 }
 
 // Returns the join with the least strain among those that have exactly this many threads.
-fn best_join(joint: Joint, firsts: [Choice?], seconds: [Choice?], threads: Size) -> Choice? {
-  claim if result is some(choice) {
-    every first: Band, second: Band {
-      if is_sound(firsts, first) and is_sound(seconds, second) {
-        follows(choice.layout, joint.band(first, second)) and thread_count(choice.layout) == threads
-      }
-    }
-  } else {
-    every a in 0..firsts.size {
-      not (has_choice(firsts, a) and has_choice(seconds, threads - joint.copies * a))
-    }
+fn best_join(
+  join: Join,
+  firsts: [Choice?],
+  seconds: [Choices],
+  start: Phase,
+  threads: Size,
+) -> Choice? {
+  Join { joint, round, .. } = join
+  var best: Split? = none
+  for remainder in 0..round {
+    middle = (start + remainder) % round
+    if not join.allows(start, middle, (start + threads) % round) { continue }
+    split = best_split(join, firsts, seconds[middle], threads, remainder) else continue
+    if split.beats(best) { best = split }
   }
 
-  // The first band's share has to leave a rest that the second could make up.
-  least = max(threads - seconds.size + 1, 0).ceil_div(joint.copies)
-  end = min(threads / joint.copies + 1, firsts.size)
-  var best: (read Choice, read Choice)? = none, least_strain = 0.0
-  for share in least..end {
-    first = firsts[share] else continue
-    second = seconds[threads - joint.copies * share] else continue
-    strain = F64(joint.copies) * first.strain + second.strain
-    if best is none or strain < least_strain {
-      best = (first, second)
-      least_strain = strain
-    }
-  }
-
-  (first, second) = try best
-  Choice { layout: Frozen.of(joint.layout(first.layout, second.layout)), strain: least_strain }
+  Split { share, strain } = try best
+  first = firsts[share] else panic("a split has both of its bands")
+  second = seconds[(start + share) % round][threads - joint.copies * share]
+    else panic("a split has both of its bands")
+  Choice { layout: Frozen.of(joint.layout(first.layout, second.layout)), strain }
 }
 
-fn repeat_choices(span: Span, bodies: [Choice?], stretch: F64, limit: Count) -> Choices {
+// Tries just the shares that are whole rounds and this remainder, since those all end at one phase.
+fn best_split(
+  join: Join,
+  firsts: [Choice?],
+  seconds: [Choice?],
+  threads: Size,
+  remainder: Phase,
+) -> Split? {
+  copies = join.joint.copies
+
+  // The first band's share has to leave a rest that the second could make up.
+  least = max(threads - seconds.size + 1, 0).ceil_div(copies)
+  end = min(threads / copies + 1, firsts.size)
+  var best: Split? = none, share = least + (remainder - least).floor_mod(join.round)
+  while share < end {
+    if firsts[share] is some(first) and seconds[threads - copies * share] is some(second) {
+      split = Split { share, strain: F64(copies) * first.strain + second.strain }
+      if split.beats(best) { best = split }
+    }
+
+    share += join.round
+  }
+
+  best
+}
+
+fn repeat_choices(
+  span: Span,
+  ends: Ends,
+  bodies: [Choice?],
+  stretch: F64,
+  limit: Count,
+  start: Phase,
+  round: Round,
+) -> Choices {
   claim result.size <= limit + 1
   claim every body: Band {
-    if is_sound(bodies, body) { is_sound(result, :repeat(span, body)) }
+    if ends == ends_of(body) and is_sound(bodies, body, start, round) {
+      is_sound(result, :repeat(span, body), start, round)
+    }
   }
 
   claim every body: Band {
-    if is_complete(bodies, body, limit) { is_complete(result, :repeat(span, body), limit) }
+    if ends == ends_of(body) and is_complete(bodies, body, limit, start, round) {
+      is_complete(result, :repeat(span, body), limit, start, round)
+    }
   } by {
-    repeats_are_complete(span, body, bodies, result, limit)
+    repeats_are_complete(span, body, bodies, result, limit, start, round)
   }
 
   var choices = no_choices(min(span.most * bodies.size, limit + 1))
   for times in span.least..span.most + 1 {
     for width in 0..min(bodies.size, limit / times + 1) {
-      invariant every fewer in span.least..times { has_multiples(choices, bodies, fewer, limit) }
+      invariant every fewer in span.least..times {
+        has_multiples(choices, ends, bodies, fewer, limit, start, round)
+      }
 
       // This pass has filed each narrower body, repeated this many times.
       invariant every done in 0..width {
-        if has_choice(bodies, done) { has_choice(choices, times * done) }
+        if has_choice(bodies, done)
+            and (times == 1 or rounds.can_repeat(ends, start, (start + done) % round)) {
+          has_choice(choices, times * done)
+        }
       }
 
       body = bodies[width] else continue
+      if times > 1 and not rounds.can_repeat(ends, start, (start + width) % round) { continue }
 
       // One repeat too many or too few moves as many threads as the body has.
       strain = F64(times) * body.strain + F64(width) * strain_of(times, span, stretch)

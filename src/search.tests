@@ -3,9 +3,23 @@ import ./samples
 fn stripe(color: Color, least: Count, most: Count) -> Band { :stripe(color, Span { least, most }) }
 
 // Returns the size of each run of one color, in the layout that has this many threads.
-fn stripe_sizes(band: Band, threads: Count) -> List<Int> {
-  choice = layouts(band, threads, threads)[threads] else panic("the band can make that many")
+fn stripe_sizes(band: Band, threads: Count, round: Round = 1) -> List<Int> {
+  choice = layouts(band, threads, threads, round)[threads] else panic("the band can make that many")
   bands.expand(choice.layout).chunks_by(color => color).map(run => Int(run.size))
+}
+
+fn check_every_round(band: Band, wanted: Int, limit: Count) {
+  all = samples.all_warps(band).filter(warp => warp.size <= limit)
+  for round in 1..=8 {
+    warps = all.filter(warp => warp.chunks_by(color => color).all(run => run.size % round == 0))
+    choices = layouts(band, wanted, limit, round)
+    for warp in warps { expect choices[warp.size] is not none }
+    for threads, entry in choices {
+      choice = entry else continue
+      warp = bands.expand(choice.layout)
+      expect warp.size == threads and warps.has(warp)
+    }
+  }
 }
 
 type SmallLimit = Int where 1 <= it <= 150
@@ -16,14 +30,31 @@ test "finds just the thread counts that trying everything finds" (
   limit: SmallLimit,
 ) {
   band = samples.band_from(recipe)
-  warps = samples.all_warps(band).filter(warp => warp.size <= limit)
-  choices = layouts(band, wanted, limit)
-  for warp in warps { expect choices[warp.size] is not none }
-  for threads, entry in choices {
-    choice = entry else continue
-    warp = bands.expand(choice.layout)
-    expect warp.size == threads and warps.has(warp)
-  }
+  check_every_round(band, wanted, limit)
+}
+
+// Few drawn bands work in rounds, so this puts each kind between stripes that can take up any
+// phase.
+test "runs are followed across the edges of pairs, repeats and mirrors, in every coloring" {
+  two = Band.pair(stripe(each(0, 1), 1, 3), stripe(each(0, 1), 1, 4))
+  third = stripe(each(0, 1), 1, 3)
+  inner = each(
+    Band.pair(two, third),
+    Band.repeat(Span { least: 1, most: 3 }, :pair(two, third)),
+    Band.repeat(Span { least: 2, most: 3 }, :pair(two, third)),
+    Band.mirror(:pair(two, third), :nothing),
+    Band.mirror(two, third),
+    Band.mirror(third, two),
+  )
+  lead = each(1..=4)
+  check_every_round(:pair(stripe(0, lead, lead), :pair(inner, stripe(each(0, 1), 1, 4))), 12, 40)
+}
+
+test "stripes of one yarn that meet make one run" {
+  expect stripe_sizes(:mirror(:pair(stripe(0, 4, 4), stripe(1, 3, 3)), :nothing), 14, round: 2)
+    == [4, 6, 4]
+  expect layouts(:mirror(stripe(0, 4, 4), stripe(1, 3, 3)), 11, 99, round: 2)
+    .all(entry => entry is none)
 }
 
 test "stripes share the stretch in proportion to their ranges" {

@@ -1,8 +1,20 @@
 part of search
 
-spec fn has_multiples(repeats: [Choice?], bodies: [Choice?], times: Int, limit: Int) -> Bool {
+spec fn has_multiples(
+  repeats: [Choice?],
+  ends: Ends,
+  bodies: [Choice?],
+  times: Int,
+  limit: Int,
+  start: Phase,
+  round: Round,
+) -> Bool {
   every width in 0..bodies.size {
-    if has_choice(bodies, width) and times * width <= limit { has_choice(repeats, times * width) }
+    if has_choice(bodies, width)
+        and times * width <= limit
+        and (times == 1 or rounds.can_repeat(ends, start, (start + width) % round)) {
+      has_choice(repeats, times * width)
+    }
   }
 }
 
@@ -12,16 +24,23 @@ proof fn repeats_are_complete(
   bodies: [Choice?],
   repeats: [Choice?],
   limit: Int,
+  start: Phase,
+  round: Round,
 ) {
-  require is_complete(bodies, body, limit)
-  require every times in span.least..=span.most { has_multiples(repeats, bodies, times, limit) }
-  claim is_complete(repeats, :repeat(span, body), limit)
+  require is_complete(bodies, body, limit, start, round)
+  require every times in span.least..=span.most {
+    has_multiples(repeats, ends_of(body), bodies, times, limit, start, round)
+  }
+
+  claim is_complete(repeats, :repeat(span, body), limit, start, round)
 
   prove every layout: Layout {
-    if follows(layout, :repeat(span, body)) and thread_count(layout) <= limit {
+    if is_allowed(layout, :repeat(span, body), start, round) and thread_count(layout) <= limit {
       has_choice(repeats, thread_count(layout))
     }
   } by {
-    if layout is :repeat(times, once) { prove has_multiples(repeats, bodies, times, limit) }
+    if layout is :repeat(times, once) {
+      prove has_multiples(repeats, ends_of(body), bodies, times, limit, start, round)
+    }
   }
 }
