@@ -1,5 +1,6 @@
 // What a design file says: the yarns, the bands, and who is to weave which piece.
 import ./bands { Band, Count, max_count }
+import ./rounds { Round }
 
 pub type Cm = Decimal(2)
 pub type Length = Cm where 0 <= it <= 100_000
@@ -15,6 +16,7 @@ pub data Weaver {
   density: Density,   // threads in each centimeter of her finished cloth
   loom: Length,       // the widest cloth that she can weave
   waste: Length,      // the length of each thread that can't be woven
+  round: Round,       // how many threads she lays at a time, all of one yarn
   checkpoint: Count,  // how many threads she winds between counts
 } where 1 <= threads_within(loom, density) <= max_count
 

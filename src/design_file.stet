@@ -3,6 +3,7 @@ import scan { Scanner }
 import ./bands { Band, Count, max_count }
 import ./design { Cm, Density, Design, Job, Length, PerCm, Percent, Piece, Rgb, Weaver, Yarn }
 import ./notation
+import ./rounds { Round, max_round }
 import ./tokens { Names, next_offset, read_word }
 
 const default_checkpoint = 40
@@ -105,14 +106,15 @@ fn read_yarn(edit input: Scanner, edit names: Names) -> Yarn {
 fn read_weaver(edit input: Scanner, edit names: Names) -> Weaver {
   name = names.read_new(edit input)
   var given_density: Density? = none, given_loom: Length? = none, given_waste: Length? = none
-  var checkpoint: Count = default_checkpoint
+  var round: Round = 1, checkpoint: Count = default_checkpoint
   read_fields(
     edit input,
-    ["density", "loom", "waste", "checkpoint"],
+    ["density", "loom", "waste", "round", "checkpoint"],
     (field, edit value) => match field {
       "density" => given_density = read_density(edit value)
       "loom" => given_loom = read_positive_length(edit value)
       "waste" => given_waste = read_length(edit value)
+      "round" => round = read_round(edit value)
       else => checkpoint = read_count(edit value, "threads")
     },
   )
@@ -124,7 +126,18 @@ fn read_weaver(edit input: Scanner, edit names: Names) -> Weaver {
     fail input.error("a loom has to hold from 1 to {max_count} threads")
   }
 
-  Weaver { name, density, loom, waste, checkpoint }
+  Weaver { name, density, loom, waste, round, checkpoint }
+}
+
+fn read_round(edit input: Scanner) -> Round {
+  start = next_offset(edit input)
+  if input.eat_word(numerals).to_int() is some(number)
+      and Round.of(number) is some(round)
+      and input.eat_token("threads") {
+    return round
+  }
+
+  fail input.error_at(start, "expected a round such as 2 threads, from 1 to {max_round}")
 }
 
 fn read_piece(edit input: Scanner, edit names: Names) -> Piece {

@@ -9,13 +9,13 @@ fn problem(text: Str) -> Text {
 
 fn problem_with(from: Str, to: Str) -> Text { problem(design_text.replace(from, to)) }
 
-test "reads every field, and fills in the two that are optional" {
+test "reads every field, and fills in those that are optional" {
   found = parse(design_text)
   expect found.title == "Little belt"
   expect found.yarns[1] == Yarn { name: "añil", rgb: 0x80, meters_per_kg: 2000, cone_grams: 10 }
   expect found.jobs[1] == Job {
     piece: Piece { name: "belt", width: 3, tolerance: 0.5, length: 150, takeup: 10 },
-    weaver: Weaver { name: "Rosa", density: 8.5, loom: 20, waste: 0, checkpoint: 40 },
+    weaver: Weaver { name: "Rosa", density: 8.5, loom: 20, waste: 0, round: 1, checkpoint: 40 },
     copies: 1,
   }
 
@@ -43,6 +43,21 @@ test "a mistake in a field is named" {
   expect problem_with("8.5", "0").starts_with("5: expected a density")
   expect problem_with("8.5", each("0.01", "5001"))
     == "5: a loom has to hold from 1 to 100000 threads"
+}
+
+fn with_winding(fields: Str) -> Text { design_text.replace("checkpoint 10 threads", fields) }
+
+test "a round has from 1 to 8 threads, and is just one weaver's" {
+  round = each(1..=8)
+  jobs = parse(with_winding("round {round} threads")).jobs
+  expect jobs[0].weaver.round == round and jobs[1].weaver.round == 1
+}
+
+test "any other round is a mistake" {
+  round =
+    each("0 threads", "9 threads", "100001 threads", "-2 threads", "2.5 threads", "2", "2 rounds")
+  expect problem(with_winding("round {round}"))
+    == "4: expected a round such as 2 threads, from 1 to 8"
 }
 
 // A guess at any of these would give a wrong warp or a short order.

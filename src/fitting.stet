@@ -1,6 +1,7 @@
 // Fits a design to a piece's width at a weaver's density, or refuses it.
 import ./bands { Band, Color, Layout, follows, thread_count, threads_of }
 import ./design { Job, Weaver }
+import ./rounds { is_whole_rounds }
 import ./search
 
 pub data Warp { job: Job, threads: List<Color> }
@@ -10,10 +11,12 @@ pub data Refusal { job: Job, narrower: Size?, wider: Size? }
 
 pub type Fit = fits(Warp) | refused(Refusal)
 
-// Whether the design allows this layout, and the weaver's loom holds it.
+// Whether the design allows this layout, the weaver's loom holds it, and she can wind it in her
+// rounds.
 pub spec fn is_workable(layout: Layout, band: Band, weaver: Weaver) -> Bool {
   follows(layout, band)
     and thread_count(layout) * 10_000 <= weaver.loom.units * weaver.density.units
+    and is_whole_rounds(threads_of(layout), weaver.round)
 }
 
 pub spec fn can_wind(threads: Int, band: Band, weaver: Weaver) -> Bool {
@@ -112,7 +115,7 @@ pub fn fit(band: Band, job: Job) -> Fit {
   }
 
   wanted = design.threads_within(job.piece.width, job.weaver.density)
-  choices = search.layouts(band, wanted, job.weaver.capacity(), round: 1)
+  choices = search.layouts(band, wanted, job.weaver.capacity(), job.weaver.round)
   (narrower, wider) = neighbors(choices, wanted)
   threads = better_of(narrower, wider, job) else return :refused(Refusal { job, narrower, wider })
   choice = choices[threads] else panic("each neighbor has a layout")

@@ -50,13 +50,16 @@ test "matches trying every warp, and a width that's offered is accepted" (
   tolerance: u8,
 ) {
   band = samples.band_from(recipe)
+  round = each(1..=4)
   job = samples.job(
     design.Cm.units(width),
     design.Cm.units(tolerance / 4),
     design.PerCm.units(density),
     design.Cm.units(loom * 2),
+    round,
   )
   sizes = samples.all_warps(band)
+    .filter(warp => warp.chunks_by(color => color).all(run => run.size % round == 0))
     .map(warp => Size(warp.size))
     .filter(size => size * 10_000 <= loom * 2 * density)
     .sorted()
@@ -73,7 +76,7 @@ test "matches trying every warp, and a width that's offered is accepted" (
   expect outcome(band, job) == :offers(narrower, wider)
   for offer in [narrower, wider] {
     threads = offer else continue
-    retry = samples.job(job.weaver.width_of(threads), 0, job.weaver.density, job.weaver.loom)
+    retry = samples.job(job.weaver.width_of(threads), 0, job.weaver.density, job.weaver.loom, round)
     expect outcome(band, retry) == :threads(threads)
   }
 }

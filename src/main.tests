@@ -419,6 +419,78 @@ test "a name without its apostrophe is another name" with scenarios {
   })
 }
 
+fn weaver_line(name: Str, winding: Str = "") -> Text {
+  "weaver {name} \{ density 10 threads/cm loom 50 cm waste 30 cm {winding} }\n"
+}
+
+test "each weaver is fitted in her own rounds, and the order pools their threads" with scenarios {
+  text = belt_text("3.1", `warp { mirror { 4 b  2..14 a } around 2..10 q‘an }`, "round 2 threads")
+    + weaver_line("Ixchel", "round 4 threads")
+    + weaver_line("Catarina")
+  with_belt(text, () => {
+    table = """
+      Test
+
+      Piece  Weaver    Make  Threads   Width  Asked for
+      belt   Juana        1       30    3 cm     3.1 cm
+      belt   Ixchel       1       32  3.2 cm     3.1 cm
+      belt   Catarina     1       31  3.1 cm     3.1 cm
+
+      """
+    order = """
+      Test: yarn order
+
+      Yarn  Length  Weight        Buy  Left over
+      a       68 m     7 g  1 × 100 g       93 g
+      b       34 m     4 g  1 × 100 g       96 g
+      q'an    30 m     3 g  1 × 100 g       97 g
+
+      This is warp yarn only, with take-up and loom waste. Weft is extra.
+      For: 1 × belt by Juana, 1 × belt by Ixchel, 1 × belt by Catarina.
+
+      """
+    expect run_command("fit d.warp") == CommandResult { stdout: table }
+    expect run_command("order d.warp") == CommandResult { stdout: order }
+  })
+}
+
+test "an odd center isn't padded, and is refused just for the weaver who winds in pairs"
+    with scenarios {
+  text = belt_text("2.1", `warp { mirror { 2..12 a } around 3 b }`, "round 2 threads")
+  with_belt(text + weaver_line("Catarina"), () => {
+    expected = """
+      Test: yarn order
+
+      Yarn  Length  Weight        Buy  Left over
+      a       26 m     3 g  1 × 100 g       97 g
+      b        5 m     1 g  1 × 100 g       99 g
+
+      This is warp yarn only, with take-up and loom waste. Weft is extra.
+      For: 1 × belt by Catarina.
+      NOT INCLUDED, as the width was refused: 1 × belt by Juana.
+
+      """
+    expect run_command("order d.warp") == CommandResult {
+      exit_code: 1,
+      stdout: expected,
+      stderr: "warp: belt by Juana can't be 2.1 cm wide: "
+        + "the bands make nothing on the 50 cm loom in rounds of 2 threads. No width is workable.\n",
+    }
+  })
+}
+
+test "a refusal offers the nearest widths that work in her rounds" with scenarios {
+  text = belt_text("2", `warp { mirror { 2..12 a } around 2 b }`, "round 2 threads")
+  with_belt(text.replace("length", "tolerance 0.1 cm length"), () => {
+    expect run_command("fit d.warp") == CommandResult {
+      exit_code: 1,
+      stderr: "warp: belt by Juana can't be 2 cm wide: "
+        + "the bands make nothing within 0.1 cm of that in rounds of 2 threads. "
+        + "The nearest workable widths are 1.8 cm (18 threads) and 2.2 cm (22 threads).\n",
+    }
+  })
+}
+
 // The rest take drawn designs from the text of a file to what's printed, and compare that with a
 // model. To see the file for a seed that fails, put `trace(design.file())` in `with_design`.
 

@@ -1,6 +1,7 @@
 // Small generated bands, and a slow model of what they can make, for several modules' tests.
 import ./bands { Band, Color, Span }
 import ./design { Density, Job, Length, Piece, Weaver }
+import ./rounds { Round }
 
 pub type Few = Int where 0 <= it <= 2
 pub data SmallSpan { from: Few, extra: Few }
@@ -60,10 +61,16 @@ pub fn all_warps(band: Band) -> List<List<Color>> {
 }
 
 // One scarf whose threads are 200 cm long.
-pub fn job(width: Length, tolerance: Length = 0, density: Density = 10, loom: Length = 50) -> Job {
+pub fn job(
+  width: Length,
+  tolerance: Length = 0,
+  density: Density = 10,
+  loom: Length = 50,
+  round: Round = 1,
+) -> Job {
   Job {
     piece: Piece { name: "scarf", width, tolerance, length: 150, takeup: 10 },
-    weaver: Weaver { name: "Ana", density, loom, waste: 35, checkpoint: 10 },
+    weaver: Weaver { name: "Ana", density, loom, waste: 35, round, checkpoint: 10 },
     copies: 1,
   }
 }
@@ -81,14 +88,15 @@ pub const design_text = """
 
   """
 
-// Makes a file with one belt, at 10 threads/cm, from its width and its `warp` statement.
-pub fn belt_text(width_cm: Str, warp: Str) -> Text {
+// Makes a file with one belt, at 10 threads/cm, from its width, its `warp` statement and any
+// more of its weaver's fields.
+pub fn belt_text(width_cm: Str, warp: Str, winding: Str = "") -> Text {
   """
     design Test
     yarn a \{ color #1f2f63 runs 10000 m/kg cone 100 g }
     yarn b \{ color #b81f45 runs 10000 m/kg cone 100 g }
     yarn q'an \{ color #f0c040 runs 10000 m/kg cone 100 g }
-    weaver Juana \{ density 10 threads/cm loom 50 cm waste 30 cm }
+    weaver Juana \{ density 10 threads/cm loom 50 cm waste 30 cm {winding} }
     piece belt \{ width {width_cm} cm length 100 cm takeup 10% }
     {warp}
 

@@ -57,6 +57,13 @@ test "stripes of one yarn that meet make one run" {
     .all(entry => entry is none)
 }
 
+test "a tie between equally even layouts goes the same way in rounds as in threads" {
+  two_or_four = Band.repeat(Span { least: 1, most: 2 }, stripe(0, 2, 2))
+  left = Band.pair(two_or_four, :pair(stripe(1, 2, 2), stripe(2, 1, 1)))
+  right = Band.pair(stripe(2, 1, 1), two_or_four)
+  expect stripe_sizes(:pair(left, right), 10, round: each(1, 2)) == [2, 2, 2, 4]
+}
+
 test "stripes share the stretch in proportion to their ranges" {
   band = Band.pair(stripe(0, 10, 30), :pair(stripe(1, 4, 4), stripe(2, 20, 80)))
   expect stripe_sizes(band, 34) == [10, 4, 20]

@@ -165,11 +165,14 @@ fn offer(count: Size, weaver: Weaver) -> Text { "{cm(weaver.width_of(count))} ({
 fn reason(refused: Refusal) -> Text {
   job = refused.job
   loom = "the {cm(job.weaver.loom)} loom"
+  in_rounds = if job.weaver.round == 1 { "" } else { " in rounds of {threads(job.weaver.round)}" }
   match (refused.narrower, refused.wider) {
+    (none, none) if job.weaver.round > 1 => "the bands make nothing on {loom}{in_rounds}"
     (none, none) => "even at its narrowest, the design is wider than {loom}"
     _ if job.piece.width > job.weaver.loom => "that's wider than {loom}"
-    (none, some(_)) => "the bands don't shrink that far"
-    (some(_), none) => "the bands don't stretch that far on {loom}"
-    (some(_), some(_)) => "the bands make nothing within {cm(job.piece.tolerance)} of that"
+    (none, some(_)) => "the bands don't shrink that far{in_rounds}"
+    (some(_), none) => "the bands don't stretch that far on {loom}{in_rounds}"
+    (some(_), some(_)) =>
+      "the bands make nothing within {cm(job.piece.tolerance)} of that{in_rounds}"
   }
 }

@@ -14,3 +14,18 @@ test "a refusal says why, and what would work" {
   expect reason(Refusal { job: samples.job(60), narrower: 500, wider: none })
     == "that's wider than the 50 cm loom"
 }
+
+test "a reason names the weaver's round, unless it's that the piece is wider than her loom" {
+  job = samples.job(21, tolerance: 0.5, round: 4)
+  too_wide = samples.job(60, round: 4)
+  expect reason(Refusal { job, narrower: 200, wider: 224 })
+    == "the bands make nothing within 0.5 cm of that in rounds of 4 threads"
+  expect reason(Refusal { job, narrower: none, wider: 224 })
+    == "the bands don't shrink that far in rounds of 4 threads"
+  expect reason(Refusal { job, narrower: 200, wider: none })
+    == "the bands don't stretch that far on the 50 cm loom in rounds of 4 threads"
+  expect reason(Refusal { job: too_wide, narrower: 500, wider: none })
+    == "that's wider than the 50 cm loom"
+  expect reason(Refusal { job: each(job, too_wide), narrower: none, wider: none })
+    == "the bands make nothing on the 50 cm loom in rounds of 4 threads"
+}
