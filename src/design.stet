@@ -17,7 +17,7 @@ pub data Weaver {
   loom: Length,       // the widest cloth that she can weave
   waste: Length,      // the length of each thread that can't be woven
   round: Round,       // how many threads she lays at a time, all of one yarn
-  checkpoint: Count,  // how many threads she winds between counts
+  checkpoint: Count,  // how many rounds she winds between counts
 } where 1 <= threads_within(loom, density) <= max_count
 
 pub data Piece {

@@ -6,7 +6,7 @@ import ./notation
 import ./rounds { Round, max_round }
 import ./tokens { Names, next_offset, read_word }
 
-const default_checkpoint = 40
+const default_checkpoint_threads = 40
 const default_tolerance: Length = 0.5
 const numerals = ascii_set("0123456789.")
 
@@ -106,7 +106,7 @@ fn read_yarn(edit input: Scanner, edit names: Names) -> Yarn {
 fn read_weaver(edit input: Scanner, edit names: Names) -> Weaver {
   name = names.read_new(edit input)
   var given_density: Density? = none, given_loom: Length? = none, given_waste: Length? = none
-  var round: Round = 1, checkpoint: Count = default_checkpoint
+  var round: Round = 1, given_checkpoint: Interval? = none
   read_fields(
     edit input,
     ["density", "loom", "waste", "round", "checkpoint"],
@@ -115,7 +115,7 @@ fn read_weaver(edit input: Scanner, edit names: Names) -> Weaver {
       "loom" => given_loom = read_positive_length(edit value)
       "waste" => given_waste = read_length(edit value)
       "round" => round = read_round(edit value)
-      else => checkpoint = read_count(edit value, "threads")
+      else => given_checkpoint = read_interval(edit value)
     },
   )
 
@@ -126,6 +126,7 @@ fn read_weaver(edit input: Scanner, edit names: Names) -> Weaver {
     fail input.error("a loom has to hold from 1 to {max_count} threads")
   }
 
+  checkpoint = checkpoint_rounds(input, given_checkpoint, round)
   Weaver { name, density, loom, waste, round, checkpoint }
 }
 
@@ -138,6 +139,41 @@ fn read_round(edit input: Scanner) -> Round {
   }
 
   fail input.error_at(start, "expected a round such as 2 threads, from 1 to {max_round}")
+}
+
+// A checkpoint as it's written. It can't be judged yet, since `round` may come after it.
+data Interval { offset: Size, count: Count, is_in_rounds: Bool }
+
+fn read_interval(edit input: Scanner) -> Interval {
+  offset = next_offset(edit input)
+  count = tokens.read_count(edit input)
+  is_in_rounds = input.eat_token("rounds")
+  if not is_in_rounds and not input.eat_token("threads") {
+    fail input.error("expected `threads` or `rounds`")
+  }
+
+  Interval { offset, count, is_in_rounds }
+}
+
+fn checkpoint_rounds(input: Scanner, given: Interval?, round: Round) -> Count {
+  Interval { offset, count, is_in_rounds } =
+    given else return default_checkpoint_threads.ceil_div(round)
+  threads = if is_in_rounds { count * round } else { count }
+  if threads > max_count {
+    fail input.error_at(
+      offset,
+      "a checkpoint can come to {max_count} threads at most, and this is {threads}",
+    )
+  }
+
+  if threads % round != 0 {
+    fail input.error_at(
+      offset,
+      "a checkpoint has to be a whole number of rounds, and {threads} isn't a multiple of {round} threads",
+    )
+  }
+
+  threads / round
 }
 
 fn read_piece(edit input: Scanner, edit names: Names) -> Piece {

@@ -60,6 +60,40 @@ test "any other round is a mistake" {
     == "4: expected a round such as 2 threads, from 1 to 8"
 }
 
+fn checkpoint_with(fields: Str) -> Int { parse(with_winding(fields)).jobs[0].weaver.checkpoint }
+
+test "a checkpoint is given in threads or in rounds, before or after the round" {
+  checkpoint = each("checkpoint 20 rounds", "checkpoint 60 threads")
+  expect checkpoint_with(each("{checkpoint} round 3 threads", "round 3 threads {checkpoint}")) == 20
+  expect checkpoint_with("checkpoint 20 rounds") == 20
+}
+
+test "a checkpoint that's left out is 40 threads, rounded up to whole rounds" {
+  (round, count) = each((1, 40), (2, 20), (3, 14), (4, 10), (5, 8), (6, 7), (7, 6), (8, 5))
+  expect checkpoint_with("round {round} threads") == count
+}
+
+test "a checkpoint has to be whole rounds, of up to 100,000 threads, and have its unit" {
+  expect checkpoint_with("checkpoint {each("12500 rounds", "100000 threads")} round 8 threads")
+    == 12_500
+  (checkpoint, message) = each(
+    (
+      "50 threads",
+      "a checkpoint has to be a whole number of rounds, and 50 isn't a multiple of 8 threads",
+    ),
+    (
+      "4 threads",
+      "a checkpoint has to be a whole number of rounds, and 4 isn't a multiple of 8 threads",
+    ),
+    ("12501 rounds", "a checkpoint can come to 100000 threads at most, and this is 100008"),
+    ("0 rounds", "expected a whole number from 1 to 100000"),
+    ("16", "expected `threads` or `rounds`"),
+  )
+  fields =
+    each("checkpoint {checkpoint} round 8 threads", "round 8 threads checkpoint {checkpoint}")
+  expect problem(with_winding(fields)) == "4: {message}"
+}
+
 // A guess at any of these would give a wrong warp or a short order.
 test "a field that's required is never filled in" {
   field = each(

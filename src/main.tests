@@ -491,6 +491,15 @@ test "a refusal offers the nearest widths that work in her rounds" with scenario
   })
 }
 
+test "a checkpoint that would split a round is a mistake, shown where it's written" with scenarios {
+  warp = `warp { mirror { 2..12 a } around 2 b }`
+  with_belt(belt_text("2", warp, "checkpoint 50 threads round 4 threads"), () => {
+    expect run_command("fit d.warp") == rejected(
+      "d.warp:5:72: a checkpoint has to be a whole number of rounds, and 50 isn't a multiple of 4 threads"
+    )
+  })
+}
+
 // The rest take drawn designs from the text of a file to what's printed, and compare that with a
 // model. To see the file for a seed that fails, put `trace(design.file())` in `with_design`.
 

@@ -46,7 +46,7 @@ pub fn instructions(warp: Warp, plan: Plan) -> List<Text> {
   var lines: List<Text> = [
     "Wind {job.copies.with_noun("warp", "warps")} of {threads(size)}, with each thread {job.thread_cm()} cm long.",
     "At {density} threads/cm it weaves {cm(job.weaver.width_of(size))} wide ({cm(job.piece.width)} asked for).",
-    "Tie a counting cord at each checkpoint, every {threads(job.weaver.checkpoint)}.",
+    "Tie a counting cord at each checkpoint, every {threads(job.weaver.checkpoint * job.weaver.round)}.",
   ]
 
   if warp.threads == warp.threads.reversed() {
@@ -82,7 +82,7 @@ pub fn steps(warp: Warp, yarns: [Yarn]) -> Table {
   Table {
     headings: ["Wind", "Yarn", "From", "To", "Checkpoint"],
     alignments: [:right, :left, :right, :right, :left],
-    rows: winding.steps(warp.threads, warp.job.weaver.checkpoint)
+    rows: winding.steps(warp.threads, warp.job.weaver.checkpoint * warp.job.weaver.round)
       .map(step => step_row(step, yarns)),
   }
 }
