@@ -500,6 +500,100 @@ test "a checkpoint that would split a round is a mistake, shown where it's writt
   })
 }
 
+test "a sheet counts its weaver's rounds" with scenarios {
+  warp = `warp { mirror { fixed { 2 b }  3..9 a } around 1..5 q'an }`
+  with_belt(belt_text("2.1", warp, "checkpoint 3 rounds round 2 threads"), () => {
+    expected = """
+      Test: belt by Juana
+      ===================
+      Wind 1 warp of 10 rounds (20 threads), with each thread 140 cm long.
+      One round is 2 threads.
+      At 10 threads/cm it weaves 2 cm wide (2.1 cm asked for).
+      Tie a counting cord at each checkpoint, every 3 rounds (6 threads).
+      It reads the same from both edges. The center is between rounds 5 and 6.
+
+      Rounds  Yarn  From  To  Checkpoint
+           1  b        1   1
+           2  a        2   3  tie 1: 3 rounds (6 threads) wound
+      -----------------------------------------------------------
+           1  a        4   4
+           2  q'an     5   6  tie 2: 6 rounds (12 threads) wound
+      -----------------------------------------------------------
+           3  a        7   9  tie 3: 9 rounds (18 threads) wound
+      -----------------------------------------------------------
+           1  b       10  10  tie 4: 10 rounds (20 threads) wound
+      -----------------------------------------------------------
+      Final count: 6 a + 2 b + 2 q'an = 10 rounds (20 threads).
+
+      """
+    expect run_command("sheets d.warp") == CommandResult { stdout: expected }
+  })
+}
+
+test "runs that cross the edges of a repeat, a fixed band and a mirror are wound whole"
+    with scenarios {
+  warp = `warp { mirror { 1 a  repeat 1..5 { 1 a  2 b  1 a }  fixed { 1 a  3 q'an } } }`
+  with_belt(belt_text("2.5", warp, "round 2 threads checkpoint 20 threads"), () => {
+    expected = """
+      Test: belt by Juana
+      ===================
+      Wind 1 warp of 13 rounds (26 threads), with each thread 140 cm long.
+      One round is 2 threads.
+      At 10 threads/cm it weaves 2.6 cm wide (2.5 cm asked for).
+      Tie a counting cord at each checkpoint, every 10 rounds (20 threads).
+      It reads the same from both edges. The center is round 7.
+
+      Rounds  Yarn  From  To  Checkpoint
+           1  a        1   1
+           1  b        2   2
+           1  a        3   3
+           1  b        4   4
+           1  a        5   5
+           3  q'an     6   8
+           1  a        9   9
+           1  b       10  10  tie 1: 10 rounds (20 threads) wound
+      -----------------------------------------------------------
+           1  a       11  11
+           1  b       12  12
+           1  a       13  13  tie 2: 13 rounds (26 threads) wound
+      -----------------------------------------------------------
+      Final count: 6 a + 4 b + 3 q'an = 13 rounds (26 threads).
+
+      """
+    expect run_command("sheets d.warp") == CommandResult { stdout: expected }
+  })
+}
+
+test "a lopsided warp's warning names the first round that differs" with scenarios {
+  warp = `warp { 6 a  2..4 b  10..50 a }`
+  with_belt(belt_text("4.9", warp, "round 3 threads"), () => {
+    expected = """
+      Test: belt by Juana
+      ===================
+      Wind 1 warp of 16 rounds (48 threads), with each thread 140 cm long.
+      One round is 3 threads.
+      At 10 threads/cm it weaves 4.8 cm wide (4.9 cm asked for).
+      Tie a counting cord at each checkpoint, every 14 rounds (42 threads).
+      It does NOT read the same from both edges: round 3 is b from the left and a from the right.
+
+      Rounds  Yarn  From  To  Checkpoint
+           2  a        1   2
+           1  b        3   3
+          11  a        4  14  tie 1: 14 rounds (42 threads) wound
+      -----------------------------------------------------------
+           2  a       15  16  tie 2: 16 rounds (48 threads) wound
+      -----------------------------------------------------------
+      Final count: 15 a + 1 b = 16 rounds (48 threads).
+
+      """
+    expect run_command("sheets d.warp") == CommandResult {
+      stdout: expected,
+      stderr: "warp: belt by Juana does NOT read the same from both edges: round 3 is b from the "
+        + "left and a from the right. If that's meant, write `warp asymmetric`.\n",
+    }
+  })
+}
+
 // The rest take drawn designs from the text of a file to what's printed, and compare that with a
 // model. To see the file for a seed that fails, put `trace(design.file())` in `with_design`.
 

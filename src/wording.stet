@@ -38,23 +38,35 @@ pub fn caption(warp: Warp) -> Text {
   "{warp.job.label()}: {threads(size)}, {cm(warp.job.weaver.width_of(size))}"
 }
 
+// What a weaver's sheet counts. A round of one thread is just called a thread.
+fn unit(weaver: Weaver) -> Text {
+  if weaver.round == 1 { "thread" } else { "round" }
+}
+
+fn rounds_and_threads(count: Int, weaver: Weaver) -> Text {
+  if weaver.round == 1 { return threads(count) }
+  "{count.with_noun("round", "rounds")} ({threads(count * weaver.round)})"
+}
+
 // What a weaver needs to know before she winds.
 pub fn instructions(warp: Warp, plan: Plan) -> List<Text> {
   job = warp.job
-  size = warp.threads.size
-  density = job.weaver.density.text().without_trailing_zeros()
+  weaver = job.weaver
+  size = winding.rounds_of(warp).size
+  density = weaver.density.text().without_trailing_zeros()
   var lines: List<Text> = [
-    "Wind {job.copies.with_noun("warp", "warps")} of {threads(size)}, with each thread {job.thread_cm()} cm long.",
-    "At {density} threads/cm it weaves {cm(job.weaver.width_of(size))} wide ({cm(job.piece.width)} asked for).",
-    "Tie a counting cord at each checkpoint, every {threads(job.weaver.checkpoint * job.weaver.round)}.",
+    "Wind {job.copies.with_noun("warp", "warps")} of {rounds_and_threads(size, weaver)}, with each thread {job.thread_cm()} cm long.",
+    "At {density} threads/cm it weaves {cm(weaver.width_of(warp.threads.size))} wide ({cm(job.piece.width)} asked for).",
+    "Tie a counting cord at each checkpoint, every {rounds_and_threads(weaver.checkpoint, weaver)}.",
   ]
 
+  if weaver.round > 1 { lines.insert(1, "One round is {threads(weaver.round)}.") }
   if warp.threads == warp.threads.reversed() {
     half = size / 2
     center = if size % 2 == 0 {
-      "between threads {half} and {half + 1}"
+      "between {unit(weaver)}s {half} and {half + 1}"
     } else {
-      "thread {half + 1}"
+      "{unit(weaver)} {half + 1}"
     }
 
     lines.push("It reads the same from both edges. The center is {center}.")
@@ -74,22 +86,30 @@ pub fn warnings(plan: Plan) -> List<Text> {
 
 fn lopsidedness(warp: Warp, plan: Plan) -> Text? {
   Mismatch { thread, from_left, from_right } = try plan.mismatch_to_warn_of(warp)
-  "does NOT read the same from both edges: thread {thread} is {plan.yarns[from_left].name} "
+  place = "{unit(warp.job.weaver)} {thread.ceil_div(warp.job.weaver.round)}"
+  "does NOT read the same from both edges: {place} is {plan.yarns[from_left].name} "
     + "from the left and {plan.yarns[from_right].name} from the right."
 }
 
 pub fn steps(warp: Warp, yarns: [Yarn]) -> Table {
+  weaver = warp.job.weaver
   Table {
-    headings: ["Wind", "Yarn", "From", "To", "Checkpoint"],
+    headings: [
+      if weaver.round == 1 { "Wind" } else { "Rounds" },
+      "Yarn",
+      "From",
+      "To",
+      "Checkpoint",
+    ],
     alignments: [:right, :left, :right, :right, :left],
-    rows: winding.steps(warp.threads, warp.job.weaver.checkpoint * warp.job.weaver.round)
-      .map(step => step_row(step, yarns)),
+    rows: winding.steps_for(warp).map(step => step_row(step, weaver, yarns)),
   }
 }
 
-fn step_row(step: winding.Step, yarns: [Yarn]) -> Row {
+fn step_row(step: winding.Step, weaver: Weaver, yarns: [Yarn]) -> Row {
   first = step.total - step.count + 1
-  tie = if step.checkpoint is some(number) { "tie {number}: {step.total} wound" } else { "" }
+  wound = if weaver.round == 1 { "{step.total}" } else { rounds_and_threads(step.total, weaver) }
+  tie = if step.checkpoint is some(number) { "tie {number}: {wound} wound" } else { "" }
   Row {
     cells: ["{step.count}", yarns[step.color].name, "{first}", "{step.total}", tie],
     color: step.color,
@@ -98,13 +118,14 @@ fn step_row(step: winding.Step, yarns: [Yarn]) -> Row {
 }
 
 pub fn final_count(warp: Warp, yarns: [Yarn]) -> Text {
+  rounds = winding.rounds_of(warp)
   var counts = List<Text>()
   for color, yarn in yarns {
-    count = warp.threads.count(thread => thread == color)
+    count = rounds.count(round => round == color)
     if count > 0 { counts.push("{count} {yarn.name}") }
   }
 
-  "Final count: {counts.join(" + ")} = {threads(warp.threads.size)}."
+  "Final count: {counts.join(" + ")} = {rounds_and_threads(rounds.size, warp.job.weaver)}."
 }
 
 pub fn order(plan: Plan) -> Table {
