@@ -12,8 +12,8 @@ pub type Band =
 
 pub data Yarn { name: Text, hex: Text, meters_per_kg: Int, cone_grams: Int }
 
-// Lengths and densities count in hundredths.
-pub data Weaver { name: Text, density: Int, loom: Int, waste: Int, checkpoint: Int }
+// Lengths and densities count in hundredths, and a checkpoint in threads.
+pub data Weaver { name: Text, density: Int, loom: Int, waste: Int, checkpoint: Int, round: Int = 1 }
 pub data Piece { name: Text, width: Int, tolerance: Int, length: Int, takeup: Int }
 pub data Job { piece: Piece, weaver: Weaver, copies: Int }
 
@@ -70,11 +70,17 @@ fn Band.warps(self) -> List<List<Int>> {
   }
 }
 
+// Whether every unbroken run of one yarn is a whole number of rounds.
+pub fn can_wind(warp: [Int], round: Int) -> Bool {
+  warp.chunks_by(color => color).all(run => run.size % round == 0)
+}
+
 pub type Outcome = threads(Int) | offers(narrower: Int?, wider: Int?)
 
 pub fn Design.outcome(self, job: Job) -> Outcome {
   exact = job.piece.width * job.weaver.density
   sizes = all_warps(@warp)
+    .filter(warp => can_wind(warp, job.weaver.round))
     .map(warp => Int(warp.size))
     .filter(size => size * 10_000 <= job.weaver.loom * job.weaver.density)
   near =
@@ -117,6 +123,13 @@ fn Design.band(self, band: Band) -> Text {
   }
 }
 
+// Either unit would do, so an odd count is written in one and an even count in the other.
+fn Weaver.checkpoint_field(self) -> Text {
+  if 40 <= @checkpoint < 40 + @round { return "" }
+  rounds = @checkpoint / @round
+  if rounds % 2 == 0 { " checkpoint {rounds} rounds" } else { " checkpoint {@checkpoint} threads" }
+}
+
 // A field that has its default value is left out.
 pub fn Design.file(self) -> Text {
   var text = "design {quoted(@title)}\n"
@@ -127,7 +140,8 @@ pub fn Design.file(self) -> Text {
 
   for weaver in @weavers {
     text.add("weaver {quoted(weaver.name)} \{ density {decimal(weaver.density)} threads/cm")
-    if weaver.checkpoint != 40 { text.add(" checkpoint {weaver.checkpoint} threads") }
+    text.add(weaver.checkpoint_field())
+    if weaver.round != 1 { text.add(" round {weaver.round} threads") }
     text.add(" loom {decimal(weaver.loom)} cm waste {decimal(weaver.waste)} cm }\n")
   }
 
@@ -237,11 +251,28 @@ fn draw_warp(edit rng: Rng) -> List<Band> {
   }
 }
 
+// Few drawn warps work in rounds, so this draws until one with several yarns does. It returns that
+// and its largest round.
+fn draw_warp_in_rounds(edit rng: Rng) -> (List<Band>, Int) {
+  loop {
+    warp = draw_warp(edit rng)
+    striped = all_warps(warp).filter(one => one.min() != one.max())
+    for round in reverse 2..9 {
+      if striped.any(one => can_wind(one, round)) { return (warp, round) }
+    }
+  }
+}
+
 // The looms and the widths are near to what the bands make, so that each outcome is common.
 pub fn draw(seed: Int) -> Design {
   var rng = random.new(seed)
-  warp = draw_warp(edit rng)
-  sizes = all_warps(warp).map(one => Int(one.size))
+  (warp, usual_round) = if rng.chance(0.5) {
+    draw_warp_in_rounds(edit rng)
+  } else {
+    (draw_warp(edit rng), 1)
+  }
+
+  sizes = all_warps(warp).filter(one => can_wind(one, usual_round)).map(one => Int(one.size))
   usual_density = one_of(edit rng, [100, 500, 1000, 1650, 2000, 4000, 30_000])
 
   var yarns = List<Yarn>(), weavers = List<Weaver>(), pieces = List<Piece>(), makes = List<Job>()
@@ -257,17 +288,20 @@ pub fn draw(seed: Int) -> Design {
   for name in weaver_names[..1 + rng.below(3)] {
     density = usual_density + one_of(edit rng, [0, 0, rng.below(usual_density / 4)])
     room = one_of(edit rng, sizes) * one_of(edit rng, [1, 1, 2, 9]) - rng.below(2)
+    round = one_of(edit rng, [1, usual_round, usual_round, usual_round, 1 + rng.below(8)])
     weavers.push(Weaver {
       name,
       density,
       loom: (max(room, 1) * 10_000).ceil_div(density),
       waste: one_of(edit rng, [0, 3000, rng.below(5000)]),
-      checkpoint: one_of(edit rng, [1, 40, 2 + rng.below(20), 2 + rng.below(20)]),
+      checkpoint: one_of(edit rng, [1, 40, 2 + rng.below(20), 2 + rng.below(20)]).round_up(round),
+      round,
     })
   }
 
   for name in piece_names[..1 + rng.below(3)] {
-    half_threads = 2 * one_of(edit rng, sizes) + one_of(edit rng, [0, 0, 1, -1, rng.below(21) - 10])
+    half_threads = 2 * one_of(edit rng, sizes)
+      + one_of(edit rng, [0, 0, 1, -1, rng.below(21) - 10, -rng.below(40)])
     pieces.push(Piece {
       name,
       width: rounded(max(half_threads, 0) * 5000, usual_density),
@@ -299,19 +333,23 @@ pub fn draw(seed: Int) -> Design {
 }
 
 // The tests that use these designs would still pass if they were all alike.
-test "drawn designs have every outcome" {
-  var kinds = Map<Text, Int>()
+test "drawn designs have every outcome, in single threads and in rounds" {
+  var kinds = Map<(Bool, Text), Int>(), fitted_rounds = Set<Int>()
   for seed in 0..400 {
     design = draw(seed)
     for job in design.jobs() {
-      kinds.increment(match design.outcome(job) {
+      kind: Text = match design.outcome(job) {
         :threads(_) => "fits"
         :offers(narrower, wider) => "{narrower is none} {wider is none}"
-      })
+      }
+
+      kinds.increment((job.weaver.round > 1, kind))
+      if kind == "fits" { _ = fitted_rounds.add(job.weaver.round) }
     }
   }
 
-  expect kinds.size == 5 and kinds.all((_, count) => count >= 20)
+  expect kinds.size == 10 and kinds.all((_, count) => count >= 20)
+  expect fitted_rounds.size == 8
 }
 
 test "drawn warps are lopsided or not, whatever their files say" {

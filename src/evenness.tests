@@ -66,10 +66,13 @@ fn band_scored(band: Band, uses: Int, fraction: F64) -> List<Scored> {
   }
 }
 
-// No layout with as many threads as this warp has a lower score, beyond the rounding of floats.
+// No workable layout with as many threads as this warp has a lower score, beyond the rounding of
+// floats.
 pub fn check(warp: [Int], bands: [Band], job: Job) {
   fraction = fraction_for(bands, job.piece.width * job.weaver.density / 10_000)
-  rivals = all_scored(bands, 1, fraction).filter(rival => rival.threads.size == warp.size)
+  rivals = all_scored(bands, 1, fraction).filter(
+    rival => rival.threads.size == warp.size and drawn.can_wind(rival.threads, job.weaver.round)
+  )
   best = rivals.min_by(rival => rival.score) else panic("the bands make this many threads")
   expect rivals.any(rival => rival.threads == warp and rival.score < best.score + 1e-6)
 }

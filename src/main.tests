@@ -790,6 +790,25 @@ test "a repeat and a center share the stretch most evenly, at every thread count
   with_design(design, () => { expect check_evenness(design)[0].size == threads })
 }
 
+// The repeat begins and ends in its neighbors' yarn, so its edges can fall inside a round.
+test "in rounds too, the stretch is shared most evenly at every thread count" with scenarios {
+  waves = drawn.Band.repeat(drawn.Range { least: 1, most: 3 }, [
+    stripe(1, 4, 0),
+    stripe(2, 4, 1),
+    stripe(1, 3, 0),
+  ])
+  round = each(2..=4)
+  threads = round * each(6..=20)
+  plain = wide_ranges(threads * 5)
+  design = drawn.Design {
+    ..plain,
+    warp: [:mirror([stripe(1, 5, 0), waves], [stripe(1, 25, 0)])],
+    weavers: [drawn.Weaver { ..plain.weavers[0], round, checkpoint: 12 }],
+  }
+
+  with_design(design, () => { expect check_evenness(design)[0].size == threads })
+}
+
 // Aiming one thread too low would pick a worse layout at 7 threads, and one too high at 16.
 test "the stretch aims at exactly the threads that fit in the piece's width" with scenarios {
   waves = drawn.Band.repeat(drawn.Range { least: 1, most: 3 }, [stripe(1, 4, 0), stripe(1, 1, 1)])

@@ -14,6 +14,14 @@ fn threads(count: Int) -> Text {
   if count == 1 { "1 thread" } else { "{count.with_commas()} threads" }
 }
 
+// How a sheet gives this many threads.
+fn amount(count: Int, round: Int) -> Text {
+  expect count % round == 0
+  if round == 1 { return threads(count) }
+  rounds = if count == round { "1 round" } else { "{(count / round).with_commas()} rounds" }
+  "{rounds} ({threads(count)})"
+}
+
 // A job that can be made, and how many threads it should have.
 pub data Made { job: Job, size: Int }
 
@@ -41,6 +49,11 @@ fn refusal(job: Job, narrower: Int?, wider: Int?) -> Text {
   offers = [narrower, wider]
     .filter_map(size => size)
     .map(size => "{cm(job.weaver.width_of(size))} ({threads(size)})")
+  in_rounds = " in rounds of {job.weaver.round} threads"
+  if offers.is_empty() and job.weaver.round > 1 {
+    return "{start}: the bands make nothing on {loom}{in_rounds}. No width is workable."
+  }
+
   if offers.is_empty() {
     return "{start}: even at its narrowest, the design is wider than {loom}. No width is workable."
   }
@@ -55,8 +68,14 @@ fn refusal(job: Job, narrower: Int?, wider: Int?) -> Text {
     "the bands make nothing within {cm(job.piece.tolerance)} of that"
   }
 
+  ending = if job.weaver.round > 1 and not reason.starts_with("that's wider") {
+    in_rounds
+  } else {
+    ""
+  }
+
   widths = if offers.size == 1 { "width is" } else { "widths are" }
-  "{start}: {reason}. The nearest workable {widths} {offers.join(" and ")}."
+  "{start}: {reason}{ending}. The nearest workable {widths} {offers.join(" and ")}."
 }
 
 pub fn Expected.check_overview(self, rows: [Row]) {
@@ -80,12 +99,12 @@ pub fn Expected.wind(self, sheets: [Page]) -> List<List<Int>> {
   var warps = List<List<Int>>()
   for at, Made { job, size } in @made {
     sheet = sheets[at]
-    warp = @follow_steps(sheet.rows, job.weaver.checkpoint, size)
+    warp = @follow_steps(sheet.rows, job.weaver.checkpoint, job.weaver.round, size)
     expect warp.size == size and drawn.all_warps(@design.warp).has(warp)
     if @design.warp is [:mirror(_, _)] { expect warp == warp.reversed() }
     expect sheet.title == "{@design.title}: {job.label()}"
     expect sheet.above == @instructions(job, warp)
-    expect sheet.below == [@final_count(warp)]
+    expect sheet.below == [@final_count(warp, job.weaver.round)]
     warps.push(warp)
   }
 
@@ -96,8 +115,9 @@ fn Expected.color_named(self, name: Str) -> Int {
   @design.yarns.find_where(yarn => yarn.name == name) else panic("no yarn is named {name}")
 }
 
-fn Expected.follow_steps(self, rows: [Row], interval: Int, size: Int) -> List<Int> {
-  expect rows[0].cells == ["Wind", "Yarn", "From", "To", "Checkpoint"]
+fn Expected.follow_steps(self, rows: [Row], interval: Int, round: Int, size: Int) -> List<Int> {
+  heading = if round > 1 { "Rounds" } else { "Wind" }
+  expect rows[0].cells == [heading, "Yarn", "From", "To", "Checkpoint"]
   var wound = List<Int>(), ties = 0
   for row in rows[1..] {
     count = row.cells[0].to_int() else panic("a step begins with a count")
@@ -105,14 +125,15 @@ fn Expected.follow_steps(self, rows: [Row], interval: Int, size: Int) -> List<In
     before = wound.size
     expect count > 0
     expect before % interval == 0 or wound.last() != color  // Only a checkpoint splits a stripe.
-    wound.grow_by(count, color)
-    expect row.cells[2..4] == ["{before + 1}", "{wound.size}"]
+    wound.grow_by(count * round, color)
+    expect row.cells[2..4] == ["{before / round + 1}", "{wound.size / round}"]
 
     is_checkpoint = wound.size % interval == 0 or wound.size == size
     expect row.has_rule_below == is_checkpoint
     if is_checkpoint {
       ties += 1
-      expect row.cells[4..] == ["tie {ties}: {wound.size} wound"]
+      so_far = if round > 1 { amount(wound.size, round) } else { "{wound.size}" }
+      expect row.cells[4..] == ["tie {ties}: {so_far} wound"]
     } else {
       expect row.cells.size == 4
     }
@@ -125,33 +146,41 @@ fn Expected.follow_steps(self, rows: [Row], interval: Int, size: Int) -> List<In
 fn Expected.instructions(self, job: Job, warp: [Int]) -> List<Text> {
   warps = if job.copies == 1 { "1 warp" } else { "{job.copies} warps" }
   width = cm(job.weaver.width_of(warp.size))
+  round = job.weaver.round
   var lines: List<Text> = [
-    "Wind {warps} of {threads(warp.size)}, with each thread {job.thread_cm()} cm long.",
+    "Wind {warps} of {amount(warp.size, round)}, with each thread {job.thread_cm()} cm long.",
+  ]
+
+  if round > 1 { lines.push("One round is {round} threads.") }
+  lines += [
     "At {decimal(job.weaver.density)} threads/cm it weaves {width} wide ({cm(job.piece.width)} asked for).",
-    "Tie a counting cord at each checkpoint, every {threads(job.weaver.checkpoint)}.",
+    "Tie a counting cord at each checkpoint, every {amount(job.weaver.checkpoint, round)}.",
   ]
 
   if warp == warp.reversed() {
-    left = (warp.size + 1) / 2
-    right = warp.size + 1 - left
-    center = if left == right { "thread {left}" } else { "between threads {left} and {right}" }
+    left = (warp.size / round + 1) / 2
+    right = warp.size / round + 1 - left
+    unit = if round > 1 { "round" } else { "thread" }
+    center = if left == right { "{unit} {left}" } else { "between {unit}s {left} and {right}" }
     lines.push("It reads the same from both edges. The center is {center}.")
   }
 
-  if @lopsidedness(warp) is some(words) { lines.push("It {words}") }
+  if @lopsidedness(warp, round) is some(words) { lines.push("It {words}") }
   lines
 }
 
-// Takes a thread from each edge at a time, until two differ.
-fn Expected.lopsidedness(self, warp: [Int]) -> Text? {
+// Takes a round from each edge at a time, until two differ.
+fn Expected.lopsidedness(self, warp: [Int], round: Int) -> Text? {
   if @design.is_asymmetric { return none }
-  from_right = warp.reversed()
-  for at, color in warp {
+  unit = if round > 1 { "round" } else { "thread" }
+  from_left = warp.chunks(round).map(laid => laid[0])
+  from_right = from_left.reversed()
+  for at, color in from_left {
     if color == from_right[at] { continue }
     left = @design.yarns[color].name
     right = @design.yarns[from_right[at]].name
     return "does NOT read the same from both edges: "
-      + "thread {at + 1} is {left} from the left and {right} from the right."
+      + "{unit} {at + 1} is {left} from the left and {right} from the right."
   }
 
   none
@@ -161,7 +190,7 @@ fn Expected.lopsidedness(self, warp: [Int]) -> Text? {
 pub fn Expected.messages(self, warps: [List<Int>]) -> Text {
   var text = ""
   for at, Made { job, .. } in @made {
-    words = @lopsidedness(warps[at]) else continue
+    words = @lopsidedness(warps[at], job.weaver.round) else continue
     text.add("warp: {job.label()} {words} If that's meant, write `warp asymmetric`.\n")
   }
 
@@ -169,10 +198,11 @@ pub fn Expected.messages(self, warps: [List<Int>]) -> Text {
   text
 }
 
-fn Expected.final_count(self, warp: [Int]) -> Text {
-  counts =
-    warp.sorted().chunks_by(color => color).map(run => "{run.size} {@design.yarns[run[0]].name}")
-  "Final count: {counts.join(" + ")} = {threads(warp.size)}."
+fn Expected.final_count(self, warp: [Int], round: Int) -> Text {
+  counts = warp.sorted()
+    .chunks_by(color => color)
+    .map(run => "{run.size / round} {@design.yarns[run[0]].name}")
+  "Final count: {counts.join(" + ")} = {amount(warp.size, round)}."
 }
 
 // Adds up the warps that were wound from the sheets, a thread at a time.
