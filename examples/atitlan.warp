@@ -8,7 +8,7 @@ yarn pericón  { color #f0c040  runs 13500 m/kg  cone 100 g }
 yarn verde    { color #1e8560  runs 13500 m/kg  cone 100 g }
 yarn crudo    { color #f3ead6  runs 10000 m/kg  cone 250 g }
 
-weaver Juana    { density 20 threads/cm    loom 75 cm  waste 30 cm }
+weaver Juana    { density 20 threads/cm    loom 75 cm  waste 30 cm  round 2 threads }
 weaver Ixchel   { density 24 threads/cm    loom 70 cm  waste 25 cm  checkpoint 60 threads }
 weaver Catarina { density 16.5 threads/cm  loom 50 cm  waste 30 cm }
 

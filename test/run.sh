@@ -4,7 +4,7 @@ set -eu
 example="$(dirname "$0")/../examples/atitlan.warp"
 
 # Winds a printed sheet, and checks its totals, its checkpoints and its symmetry. It takes the
-# thread count, and the threads between checkpoints.
+# number of rounds, and the rounds between checkpoints. With no `round`, those are single threads.
 recount() {
   awk -v expected="$1" -v interval="$2" '
     function fail(why) { print "line " NR ": " why; failed = 1; exit 1 }
@@ -12,6 +12,7 @@ recount() {
       if ($3 != wound + 1) fail("wrong first thread")
       for (i = 0; i < $1; i++) thread[++wound] = $2
       if ($4 != wound) fail("wrong running total")
+      if ($8 == "rounds") sub(",", "", $7)  # as in "1,000 rounds"
       if ($5 == "tie" && ($6 != ++ties ":" || $7 != wound)) fail("wrong checkpoint")
       if (($5 == "tie") != (wound % interval == 0 || wound == expected)) fail("misplaced checkpoint")
     }
@@ -27,6 +28,9 @@ recount() {
 recount 1560 60
 "$PROGRAM" sheets "$example" --piece scarf --weaver Catarina > sheet
 recount 362 40
+"$PROGRAM" sheets "$example" --piece shawl --weaver Juana > sheet
+recount 649 20
+grep -qF '= 649 rounds (1,298 threads).' sheet
 "$PROGRAM" booklet "$example" --out atitlan.html
 test "$(grep -c '<h2>' atitlan.html)" = 7
 
@@ -68,6 +72,17 @@ grep -F 'viewBox="0 0 100000 1"' largest.html | tr '<' '\n' | awk -F"'" '
     for (i = 0; i < $4; i++) { print $8; drawn++ }
   }' > drawn
 cat wound wound | cmp - drawn
+
+# The largest round fills the loom too, with a run across each edge of the repeat.
+sed 's/checkpoint 1 threads/round 8 threads  checkpoint 1 rounds/
+  s/^warp .*/warp { mirror { 3 red  repeat 1..100000 { 1..9 red  1..9 blue  1..9 red }  1..100 red } around 1..99 blue }/
+' largest.warp > rounds.warp
+"$PROGRAM" sheets rounds.warp > sheet
+recount 12500 1
+for command in fit order preview 'booklet --out rounds.html'; do
+  "$PROGRAM" $command rounds.warp > out
+done
+grep -qF 'tie 12500: 12,500 rounds (100,000 threads) wound' rounds.html
 
 # A center that nearly fills the loom is refused if it's lopsided, and wound if it isn't.
 with_warp() { sed "s/^warp .*/$1/" largest.warp > changed.warp; }
