@@ -122,7 +122,7 @@ fn choices_for(band: Band, stretch: F64, limit: Count, round: Round) -> List<Cho
     :pair(first, second) | :mirror(first, second) => {
       joint: Joint = if band is :pair(_, _) { :pair } else { :mirror }
       join = Join { joint, first: ends_of(first), second: ends_of(second), round }
-      firsts = choices_for(first, stretch, limit, round)
+      firsts = choices_for(first, stretch, limit.ceil_div(joint.copies), round)
       seconds = choices_for(second, stretch, limit, round)
       List.filled_by(round, start => joined_choices(join, firsts[start], seconds, start, limit))
     }
@@ -210,7 +210,7 @@ fn joined_choices(
   claim every first: Band, second: Band {
     if join.first == ends_of(first)
         and join.second == ends_of(second)
-        and is_complete(firsts, first, limit, start, join.round)
+        and is_complete(firsts, first, limit.ceil_div(join.joint.copies), start, join.round)
         and every middle in 0..join.round {
           is_complete(seconds[middle], second, limit, middle, join.round)
         } {
