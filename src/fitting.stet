@@ -168,4 +168,15 @@ pub proof fn offered_widths_are_accepted(band: Band, job: Job, threads: Size, re
   claim fit(band, retry) is :fits(warp)
     and job.weaver.width_of(warp.threads.size) == retry.piece.width
     and (job.weaver.density > 100 or warp.threads.size == threads)
+
+  prove can_wind(threads, band, job.weaver)
+  prove is_near_enough(threads, retry)
+  prove can_make(band, retry)
+
+  if fit(band, retry) is :fits(taken) {
+    prove is_nearest(taken.threads.size, band, retry)
+    prove excess(taken.threads.size, retry).abs() < excess(threads, retry).abs()
+      or (excess(taken.threads.size, retry).abs() == excess(threads, retry).abs()
+        and taken.threads.size <= threads)
+  }
 }

@@ -4,7 +4,9 @@
 // stripes of one yarn that meet make one run. No stripe shrinks to nothing, so a band has the same
 // yarns at its ends however it's stretched. Those are all that's needed to tell where it can meet
 // another.
-import ./bands { Band, Color, Layout, thread_count }
+part proofs/rounds
+
+import ./bands { Band, Color, Layout, follows, repeated, thread_count, threads_of }
 
 pub const max_round = 8
 
@@ -23,6 +25,8 @@ spec fn changes_between_rounds(threads: [Color], start: Int, round: Round) -> Bo
 
 // Whether a warp can be wound with one yarn to each round, and no round left unfinished.
 pub spec fn is_whole_rounds(threads: [Color], round: Round) -> Bool {
+  opaque
+
   threads.size % round == 0 and changes_between_rounds(threads, 0, round)
 }
 
@@ -110,4 +114,16 @@ pub spec fn keeps_rounds(layout: Layout, band: Band, start: Phase, round: Round)
 
 spec fn phase_after(layout: Layout, start: Phase, round: Round) -> Phase {
   (start + thread_count(layout)) % round
+}
+
+// The rules go by a warp's threads, however its bands were written.
+pub proof fn rules_allow_just_whole_rounds(band: Band, round: Round) {
+  claim every layout: Layout {
+    if follows(layout, band) {
+      is_whole_rounds(threads_of(layout), round)
+        == (keeps_rounds(layout, band, 0, round) and thread_count(layout) % round == 0)
+    }
+  } by {
+    rules_are_exact(layout, band, 0, round)
+  }
 }

@@ -18,12 +18,12 @@ pub spec fn has_choice(choices: [Choice?], threads: Int) -> Bool {
   0 <= threads < choices.size and choices[threads] is not none
 }
 
-pub spec fn is_allowed(layout: Layout, band: Band, start: Phase, round: Round) -> Bool {
+spec fn is_allowed(layout: Layout, band: Band, start: Phase, round: Round) -> Bool {
   follows(layout, band) and keeps_rounds(layout, band, start, round)
 }
 
 // Each choice is allowed, and has the number of threads that it's filed under.
-pub spec fn is_sound(choices: [Choice?], band: Band, start: Phase, round: Round) -> Bool {
+spec fn is_sound(choices: [Choice?], band: Band, start: Phase, round: Round) -> Bool {
   every threads, entry in choices {
     if entry is some(choice) {
       is_allowed(choice.layout, band, start, round) and thread_count(choice.layout) == threads
@@ -32,7 +32,7 @@ pub spec fn is_sound(choices: [Choice?], band: Band, start: Phase, round: Round)
 }
 
 // No thread count that's allowed, up to the limit, is missing.
-pub spec fn is_complete(
+spec fn is_complete(
   choices: [Choice?],
   band: Band,
   limit: Int,
@@ -44,6 +44,16 @@ pub spec fn is_complete(
       has_choice(choices, thread_count(layout))
     }
   }
+}
+
+spec fn are_sound(by_phase: [Choices], band: Band, round: Round) -> Bool {
+  by_phase.size == round
+    and every start in 0..round { is_sound(by_phase[start], band, start, round) }
+}
+
+spec fn are_complete(by_phase: [Choices], band: Band, limit: Int, round: Round) -> Bool {
+  by_phase.size == round
+    and every start in 0..round { is_complete(by_phase[start], band, limit, start, round) }
 }
 
 // Returns the band's layouts that are whole rounds and have up to `limit` threads, in the
@@ -65,6 +75,8 @@ pub fn layouts(band: Band, wanted: Int, limit: Count, round: Round) -> Choices {
       has_choice(result, thread_count(layout))
     }
   }
+
+  proof rounds.rules_allow_just_whole_rounds(band, round)
 
   // A warp begins with a round, and has to end with one.
   by_phase = choices_for(band, even_stretch(band, wanted), limit, round)
@@ -109,12 +121,9 @@ fn strain_of(count: Count, span: Span, stretch: F64) -> F64 {
 
 // Returns the band's choices for each phase at which it could begin.
 fn choices_for(band: Band, stretch: F64, limit: Count, round: Round) -> List<Choices> {
-  claim result.size == round
-  claim every start, choices in result {
-    choices.size <= limit + 1
-      and is_sound(choices, band, start, round)
-      and is_complete(choices, band, limit, start, round)
-  }
+  claim every choices in result { choices.size <= limit + 1 }
+  claim are_sound(result, band, round)
+  claim are_complete(result, band, limit, round)
 
   match band {
     :nothing => List.filled(round, [Choice { layout: Frozen.of(Layout.nothing), strain: 0.0 }])
@@ -180,6 +189,10 @@ spec fn Joint.band(self, first: Band, second: Band) -> Band {
 // All that decides where in a round two bands can be joined.
 data Join { joint: Joint, first: Ends, second: Ends, round: Round }
 
+spec fn Join.is_of(self, first: Band, second: Band) -> Bool {
+  @first == ends_of(first) and @second == ends_of(second)
+}
+
 // The first band begins at `start`, the second at `middle`, and the whole stops at `end`.
 fn Join.allows(self, start: Phase, middle: Phase, end: Phase) -> Bool {
   match @joint {
@@ -195,25 +208,20 @@ fn joined_choices(
   start: Phase,
   limit: Count,
 ) -> Choices {
+  require seconds.size == join.round
   claim result.size <= limit + 1
   claim every first: Band, second: Band {
-    if join.first == ends_of(first)
-        and join.second == ends_of(second)
+    if join.is_of(first, second)
         and is_sound(firsts, first, start, join.round)
-        and every middle in 0..join.round {
-          is_sound(seconds[middle], second, middle, join.round)
-        } {
+        and are_sound(seconds, second, join.round) {
       is_sound(result, join.joint.band(first, second), start, join.round)
     }
   }
 
   claim every first: Band, second: Band {
-    if join.first == ends_of(first)
-        and join.second == ends_of(second)
+    if join.is_of(first, second)
         and is_complete(firsts, first, limit.ceil_div(join.joint.copies), start, join.round)
-        and every middle in 0..join.round {
-          is_complete(seconds[middle], second, limit, middle, join.round)
-        } {
+        and are_complete(seconds, second, limit, join.round) {
       is_complete(result, join.joint.band(first, second), limit, start, join.round)
     }
   }
@@ -240,9 +248,37 @@ fn best_join(
   start: Phase,
   threads: Size,
 ) -> Choice? {
+  require seconds.size == join.round
+  claim if result is some(choice) {
+    every first: Band, second: Band {
+      if join.is_of(first, second)
+          and is_sound(firsts, first, start, join.round)
+          and are_sound(seconds, second, join.round) {
+        is_allowed(choice.layout, join.joint.band(first, second), start, join.round)
+          and thread_count(choice.layout) == threads
+      }
+    }
+  } else {
+    every share in 0..firsts.size { not can_join(join, firsts, seconds, start, threads, share) }
+  }
+
   Join { joint, round, .. } = join
   var best: Split? = none
   for remainder in 0..round {
+    invariant if best is some(known) {
+      can_join(join, firsts, seconds, start, threads, known.share)
+    } else {
+      every a in 0..firsts.size {
+        a % round >= remainder or not can_join(join, firsts, seconds, start, threads, a)
+      }
+    }
+
+    prove every a in 0..firsts.size {
+      if a % round == remainder { (start + a) % round == (start + remainder) % round }
+    } by {
+      cases round
+    }
+
     middle = (start + remainder) % round
     if not join.allows(start, middle, (start + threads) % round) { continue }
     split = best_split(join, firsts, seconds[middle], threads, remainder) else continue
@@ -264,6 +300,16 @@ fn best_split(
   threads: Size,
   remainder: Phase,
 ) -> Split? {
+  require remainder < join.round
+  claim if result is some(split) {
+    split.share % join.round == remainder
+      and can_split(join.joint, firsts, seconds, threads, split.share)
+  } else {
+    every a in 0..firsts.size {
+      a % join.round != remainder or not can_split(join.joint, firsts, seconds, threads, a)
+    }
+  }
+
   copies = join.joint.copies
 
   // The first band's share has to leave a rest that the second could make up.
@@ -271,6 +317,16 @@ fn best_split(
   end = min(threads / copies + 1, firsts.size)
   var best: Split? = none, share = least + (remainder - least).floor_mod(join.round)
   while share < end {
+    invariant share >= least and share % join.round == remainder
+    invariant if best is some(known) {
+      known.share % join.round == remainder
+        and can_split(join.joint, firsts, seconds, threads, known.share)
+    } else {
+      every a in 0..share {
+        a % join.round != remainder or not can_split(join.joint, firsts, seconds, threads, a)
+      }
+    }
+
     if firsts[share] is some(first) and seconds[threads - copies * share] is some(second) {
       split = Split { share, strain: F64(copies) * first.strain + second.strain }
       if split.beats(best) { best = split }

@@ -1,5 +1,30 @@
 part of search
 
+spec fn can_split(
+  joint: Joint,
+  firsts: [Choice?],
+  seconds: [Choice?],
+  threads: Int,
+  share: Int,
+) -> Bool {
+  has_choice(firsts, share) and has_choice(seconds, threads - joint.copies * share)
+}
+
+spec fn can_join(
+  join: Join,
+  firsts: [Choice?],
+  seconds: [Choices],
+  start: Phase,
+  threads: Int,
+  share: Int,
+) -> Bool {
+  middle = (start + share) % join.round
+  0 <= share <= threads
+    and middle < seconds.size
+    and can_split(join.joint, firsts, seconds[middle], threads, share)
+    and join.allows(start, middle, (start + threads) % join.round)
+}
+
 spec fn has_multiples(
   repeats: [Choice?],
   ends: Ends,
