@@ -127,3 +127,40 @@ pub proof fn rules_allow_just_whole_rounds(band: Band, round: Round) {
     rules_are_exact(layout, band, 0, round)
   }
 }
+
+// The rest say what whole rounds mean to a weaver.
+
+// Whether the threads from `from` up to `to` are of one yarn, and their neighbors aren't.
+pub spec fn is_run(threads: [Color], from: Int, to: Int) -> Bool {
+  0 <= from < to <= threads.size
+    and (from == 0 or threads[from - 1] != threads[from])
+    and (to == threads.size or threads[to - 1] != threads[to])
+    and every at in from..to { threads[at] == threads[from] }
+}
+
+pub proof fn whole_rounds_make_every_run_whole(threads: [Color], from: Int, to: Int, round: Round) {
+  require is_whole_rounds(threads, round), is_run(threads, from, to)
+  claim (to - from) % round == 0
+
+  prove from % round == 0 and to % round == 0
+
+  whole_rounds_add_up(from, to - from, round)
+}
+
+pub proof fn whole_runs_are_enough(threads: [Color], round: Round) {
+  require every from: Int, to: Int {
+    if is_run(threads, from, to) { (to - from) % round == 0 }
+  }
+
+  claim is_whole_rounds(threads, round)
+
+  prove every at in 1..threads.size { threads[at - 1] == threads[at] or at % round == 0 } by {
+    runs_end_with_rounds(threads, at, round)
+  }
+
+  runs_end_with_rounds(threads, threads.size, round)
+}
+
+pub proof fn single_threads_can_wind_any_warp(threads: [Color]) {
+  claim is_whole_rounds(threads, 1)
+}

@@ -33,6 +33,12 @@ pub fn steps_for(warp: Warp) -> List<Step> {
     }
   }
 
+  claim every at, step in result { step.total == result[..at + 1].sum(done => done.count) }
+  claim every step in result {
+    has_right_checkpoint(step, warp.threads.size / round, warp.job.weaver.checkpoint)
+      and is_whole(step, rounds_of(warp))
+  }
+
   steps(rounds_of(warp), warp.job.weaver.checkpoint)
 }
 

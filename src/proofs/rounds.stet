@@ -266,3 +266,30 @@ proof fn rules_are_exact(layout: Layout, band: Band, start: Phase, round: Round)
     mirroring_is_exact(threads_of(a), ends_of(side), threads_of(b), ends_of(center), start, round)
   }
 }
+
+// Runs
+
+spec fn run_start(threads: [Color], at: Int) -> Int {
+  require 0 <= at < threads.size
+  claim 0 <= result <= at and (result == 0 or threads[result - 1] != threads[result])
+  claim every inside in result..at + 1 { threads[inside] == threads[result] }
+
+  if at > 0 and threads[at - 1] == threads[at] { run_start(threads, at - 1) } else { at }
+}
+
+proof fn runs_end_with_rounds(threads: [Color], end: Int, round: Round) {
+  require every from: Int, to: Int {
+    if is_run(threads, from, to) { (to - from) % round == 0 }
+  }
+
+  require 0 <= end <= threads.size
+  decreases end
+  claim end % round == 0 or (0 < end < threads.size and threads[end - 1] == threads[end])
+
+  if end > 0 and (end == threads.size or threads[end - 1] != threads[end]) {
+    start = run_start(threads, end - 1)
+    prove is_run(threads, start, end)
+    runs_end_with_rounds(threads, start, round)
+    moving_keeps_phases_alike(0, start, end - start, round)
+  }
+}
