@@ -170,7 +170,6 @@ pub proof fn offered_widths_are_accepted(band: Band, job: Job, threads: Size, re
     and (job.weaver.density > 100 or warp.threads.size == threads)
 
   prove can_wind(threads, band, job.weaver)
-  prove is_near_enough(threads, retry)
   prove can_make(band, retry)
 
   if fit(band, retry) is :fits(taken) {

@@ -130,28 +130,29 @@ pub proof fn rules_allow_just_whole_rounds(band: Band, round: Round) {
 
 // The rest say what whole rounds mean to a weaver.
 
-// Whether the threads from `from` up to `to` are of one yarn, and their neighbors aren't.
-pub spec fn is_run(threads: [Color], from: Int, to: Int) -> Bool {
-  0 <= from < to <= threads.size
-    and (from == 0 or threads[from - 1] != threads[from])
-    and (to == threads.size or threads[to - 1] != threads[to])
-    and every at in from..to { threads[at] == threads[from] }
+// Whether the threads from `first` to `last` are of one yarn, and their neighbors aren't.
+pub spec fn is_run(threads: [Color], first: Int, last: Int) -> Bool {
+  0 <= first <= last < threads.size
+    and (first == 0 or threads[first - 1] != threads[first])
+    and (last + 1 == threads.size or threads[last + 1] != threads[last])
+    and every at in first..last + 1 { threads[at] == threads[first] }
 }
 
-pub proof fn whole_rounds_make_every_run_whole(threads: [Color], from: Int, to: Int, round: Round) {
-  require is_whole_rounds(threads, round), is_run(threads, from, to)
-  claim (to - from) % round == 0
+pub spec fn has_whole_runs(threads: [Color], round: Round) -> Bool {
+  every first in 0..threads.size {
+    every last in first..threads.size {
+      if is_run(threads, first, last) { (last + 1 - first) % round == 0 }
+    }
+  }
+}
 
-  prove from % round == 0 and to % round == 0
-
-  whole_rounds_add_up(from, to - from, round)
+pub proof fn whole_rounds_make_every_run_whole(threads: [Color], round: Round) {
+  require is_whole_rounds(threads, round)
+  claim has_whole_runs(threads, round)
 }
 
 pub proof fn whole_runs_are_enough(threads: [Color], round: Round) {
-  require every from: Int, to: Int {
-    if is_run(threads, from, to) { (to - from) % round == 0 }
-  }
-
+  require has_whole_runs(threads, round)
   claim is_whole_rounds(threads, round)
 
   prove every at in 1..threads.size { threads[at - 1] == threads[at] or at % round == 0 } by {

@@ -273,12 +273,6 @@ fn best_join(
       }
     }
 
-    prove every a in 0..firsts.size {
-      if a % round == remainder { (start + a) % round == (start + remainder) % round }
-    } by {
-      cases round
-    }
-
     middle = (start + remainder) % round
     if not join.allows(start, middle, (start + threads) % round) { continue }
     split = best_split(join, firsts, seconds[middle], threads, remainder) else continue

@@ -13,42 +13,11 @@ spec fn has_ends(threads: [Color], ends: Ends) -> Bool {
     and (not ends.is_plain or ends.first == ends.last)
 }
 
-proof fn pair_ends(a: [Color], left: Ends, b: [Color], right: Ends) {
-  require has_ends(a, left), has_ends(b, right)
-  claim has_ends(a + b, left.then(right))
-
-  both = a + b
-  prove every at in 1..a.size { both[at - 1] == a[at - 1] and both[at] == a[at] }
-  prove every at in 1..b.size {
-    both[a.size + at - 1] == b[at - 1] and both[a.size + at] == b[at]
-  }
-
-  prove if is_one_color(both) { is_one_color(a) }
-  prove if is_one_color(both) { is_one_color(b) }
-}
-
-proof fn reversed_ends(threads: [Color], ends: Ends) {
-  require has_ends(threads, ends)
-  claim has_ends(threads.reversed(), ends.reversed())
-
-  neighbors_backward(threads)
-}
-
-proof fn neighbors_backward(threads: [Color]) {
-  claim every at in 1..threads.size {
-    threads.reversed()[threads.size - at] == threads[at - 1]
-      and threads.reversed()[threads.size - at - 1] == threads[at]
-  }
-}
-
 proof fn repeated_ends(threads: [Color], ends: Ends, times: Int) {
   require has_ends(threads, ends), times >= 1
   claim has_ends(repeated(threads, times), ends)
 
-  if times > 1 {
-    repeated_ends(threads, ends, times - 1)
-    pair_ends(repeated(threads, times - 1), ends, threads, ends)
-  }
+  if times > 1 { repeated_ends(threads, ends, times - 1) }
 }
 
 proof fn ends_never_change(layout: Layout, band: Band) {
@@ -59,26 +28,13 @@ proof fn ends_never_change(layout: Layout, band: Band) {
   if band is :pair(left, right) and layout is :pair(a, b) {
     ends_never_change(a, left)
     ends_never_change(b, right)
-    pair_ends(threads_of(a), ends_of(left), threads_of(b), ends_of(right))
   }
 
-  if band is :repeat(_, body) and layout is :repeat(times, a) {
-    ends_never_change(a, body)
-    repeated_ends(threads_of(a), ends_of(body), times)
-  }
+  if band is :repeat(_, body) and layout is :repeat(times, a) { ends_never_change(a, body) }
 
   if band is :mirror(side, center) and layout is :mirror(a, b) {
     ends_never_change(a, side)
     ends_never_change(b, center)
-    half = ends_of(side)
-    reversed_ends(threads_of(a), half)
-    pair_ends(threads_of(a), half, threads_of(b), ends_of(center))
-    pair_ends(
-      threads_of(a) + threads_of(b),
-      half.then(ends_of(center)),
-      threads_of(a).reversed(),
-      half.reversed(),
-    )
   }
 }
 
@@ -86,52 +42,19 @@ proof fn ends_never_change(layout: Layout, band: Band) {
 
 proof fn moving_keeps_phases_alike(one: Int, other: Int, distance: Int, round: Round) {
   require one >= 0, other >= 0, distance >= 0
-  claim (one % round == other % round)
-      == ((one + distance) % round == (other + distance) % round) by {
-    cases round
-  }
-}
-
-proof fn whole_rounds_add_up(one: Int, other: Int, round: Round) {
-  require one >= 0, other >= 0, (one + other) % round == 0
-  claim (one % round == 0) == (other % round == 0) by { cases round }
-}
-
-proof fn only_the_phase_matters(threads: [Color], one: Int, other: Int, round: Round) {
-  require one >= 0, other >= 0, one % round == other % round
-  claim changes_between_rounds(threads, one, round) == changes_between_rounds(threads, other, round)
-
-  prove every at in 1..threads.size {
-    threads[at - 1] == threads[at] or (one + at) % round == (other + at) % round
-  } by {
-    moving_keeps_phases_alike(one, other, at, round)
-  }
+  claim (one % round == other % round) == ((one + distance) % round == (other + distance) % round)
 }
 
 proof fn stripes_work_at_just_one_phase(threads: [Color], one: Int, other: Int, round: Round) {
   require one >= 0, other >= 0, changes_between_rounds(threads, one, round)
   claim changes_between_rounds(threads, other, round)
     == (is_one_color(threads) or one % round == other % round)
-
-  prove every at in 1..threads.size {
-    threads[at - 1] == threads[at] or ((other + at) % round == 0) == (one % round == other % round)
-  } by {
-    moving_keeps_phases_alike(one, other, at, round)
-  }
 }
 
 proof fn reversed_rounds(threads: [Color], forward: Int, backward: Int, round: Round) {
   require forward >= 0, backward >= 0, (forward + threads.size + backward) % round == 0
   claim changes_between_rounds(threads.reversed(), backward, round)
     == changes_between_rounds(threads, forward, round)
-
-  neighbors_backward(threads)
-  prove every at in 1..threads.size {
-    threads[at - 1] == threads[at]
-      or ((forward + at) % round == 0) == ((backward + threads.size - at) % round == 0)
-  } by {
-    whole_rounds_add_up(forward + at, backward + threads.size - at, round)
-  }
 }
 
 // Each of the three rules is exact.
@@ -152,25 +75,7 @@ proof fn meeting_is_exact(
       and changes_between_rounds(b, middle, round)
       and can_meet(left, right, middle))
 
-  both = a + b
-  prove every at in 1..a.size { both[at - 1] == a[at - 1] and both[at] == a[at] }
-  prove every at in 1..b.size {
-    both[a.size + at - 1] == b[at - 1] and both[a.size + at] == b[at]
-  }
-
-  prove if changes_between_rounds(both, start, round) { changes_between_rounds(a, start, round) }
-  prove if changes_between_rounds(both, start, round) {
-    changes_between_rounds(b, start + a.size, round)
-  }
-
-  prove if changes_between_rounds(both, start, round) { can_meet(left, right, middle) }
-  prove if changes_between_rounds(a, start, round)
-      and changes_between_rounds(b, start + a.size, round)
-      and can_meet(left, right, middle) {
-    changes_between_rounds(both, start, round)
-  }
-
-  only_the_phase_matters(b, start + a.size, middle, round)
+  prove if changes_between_rounds(a + b, start, round) { changes_between_rounds(a, start, round) }
 }
 
 proof fn repeating_is_exact(threads: [Color], ends: Ends, times: Int, start: Phase, round: Round) {
@@ -182,14 +87,13 @@ proof fn repeating_is_exact(threads: [Color], ends: Ends, times: Int, start: Pha
       and (times == 1 or can_repeat(ends, start, end)))
   claim if times == 1 or end == start { (start + repeated(threads, times).size) % round == end }
 
-  if times == 1 {
-    prove repeated(threads, times) == threads
-  } else {
+  if times > 1 {
     before = repeated(threads, times - 1)
     repeating_is_exact(threads, ends, times - 1, start, round)
     repeated_ends(threads, ends, times - 1)
     meeting_is_exact(before, ends, threads, ends, start, round)
-    moving_keeps_phases_alike(start, start + before.size, threads.size, round)
+
+    // So a body with several yarns has to come back to the phase at which it began.
     if changes_between_rounds(threads, start, round) {
       stripes_work_at_just_one_phase(threads, start, (start + before.size) % round, round)
     }
@@ -204,9 +108,9 @@ proof fn phases_in_a_mirror(side: Int, center: Int, start: Phase, round: Round) 
   spec back = (middle + center) % round
   spec end = (start + 2 * side + center) % round
   spec opposite = round - end
-  claim back == (start + end - middle).floor_mod(round) by { cases round }
-  claim (opposite + side + back) % round == 0 by { cases round }
-  claim (start % round == opposite % round) == ((start + end) % round == 0) by { cases round }
+  claim back == (start + end - middle).floor_mod(round)
+  claim (opposite + side + back) % round == 0
+  claim (start % round == opposite % round) == ((start + end) % round == 0)
 }
 
 proof fn mirroring_is_exact(
@@ -226,9 +130,6 @@ proof fn mirroring_is_exact(
       and changes_between_rounds(b, middle, round)
       and can_mirror(side, center, start, middle, end, round))
 
-  reversed_ends(a, side)
-  pair_ends(b, center, a.reversed(), side.reversed())
-  prove a + b + a.reversed() == a + (b + a.reversed())
   meeting_is_exact(a, side, b + a.reversed(), center.then(side.reversed()), start, round)
   meeting_is_exact(b, center, a.reversed(), side.reversed(), middle, round)
   phases_in_a_mirror(a.size, b.size, start, round)
@@ -245,22 +146,17 @@ proof fn rules_are_exact(layout: Layout, band: Band, start: Phase, round: Round)
 
   if band is :stripe(_, _) { ends_never_change(layout, band) }
   if band is :pair(left, right) and layout is :pair(a, b) {
-    ends_never_change(a, left)
-    ends_never_change(b, right)
     rules_are_exact(a, left, start, round)
     rules_are_exact(b, right, phase_after(a, start, round), round)
     meeting_is_exact(threads_of(a), ends_of(left), threads_of(b), ends_of(right), start, round)
   }
 
   if band is :repeat(_, body) and layout is :repeat(times, a) {
-    ends_never_change(a, body)
     rules_are_exact(a, body, start, round)
     repeating_is_exact(threads_of(a), ends_of(body), times, start, round)
   }
 
   if band is :mirror(side, center) and layout is :mirror(a, b) {
-    ends_never_change(a, side)
-    ends_never_change(b, center)
     rules_are_exact(a, side, start, round)
     rules_are_exact(b, center, phase_after(a, start, round), round)
     mirroring_is_exact(threads_of(a), ends_of(side), threads_of(b), ends_of(center), start, round)
@@ -278,17 +174,13 @@ spec fn run_start(threads: [Color], at: Int) -> Int {
 }
 
 proof fn runs_end_with_rounds(threads: [Color], end: Int, round: Round) {
-  require every from: Int, to: Int {
-    if is_run(threads, from, to) { (to - from) % round == 0 }
-  }
-
+  require has_whole_runs(threads, round)
   require 0 <= end <= threads.size
   decreases end
   claim end % round == 0 or (0 < end < threads.size and threads[end - 1] == threads[end])
 
   if end > 0 and (end == threads.size or threads[end - 1] != threads[end]) {
     start = run_start(threads, end - 1)
-    prove is_run(threads, start, end)
     runs_end_with_rounds(threads, start, round)
     moving_keeps_phases_alike(0, start, end - start, round)
   }
