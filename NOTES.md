@@ -27,6 +27,7 @@ None.
 - Above 1 thread to a round, a refusal's reason names the round, unless it's that the piece is wider than the loom. If no width is workable, the reason is that the bands make nothing on the loom in those rounds, even if the piece or the design is too wide as well.
 - A checkpoint is whole rounds, and at most 100,000 threads. Any other is a mistake in the file. Left out, it's 40 threads, rounded up to whole rounds.
 - A unit in the file is plural even after 1, as in `checkpoint 1 rounds`.
+- A count that gives both units sets off thousands, even in a tie: `649 rounds (1,298 threads)`.
 - The search has to be quick only for looms of a few thousand threads, since no real one is larger. Its time grows with the square of the threads that the loom holds. A design like the example, on a loom of 3,000 threads, takes under a second in any round.
 - If two thread counts are equally near a width, the narrower wins, since it takes less yarn.
 - Widths are shown and compared to the nearest 0.01 cm, with a half going up. Above 200 threads/cm that can be 0 cm, so a piece may ask for 0 cm, and is fitted or refused like any other.

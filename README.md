@@ -1,6 +1,6 @@
 # Warp Winding Sheets
 
-Fits one stripe design to several pieces, at each weaver's own thread density. It writes winding sheets with counting checkpoints, colored previews and a yarn order.
+Fits one stripe design to several pieces, at each weaver's own thread density and in her own rounds. It writes winding sheets with counting checkpoints, colored previews and a yarn order.
 
 ## Running it
 Build it with `stet release -o out/warp`, and then try:
@@ -35,7 +35,8 @@ weaver Juana {
   density 20 threads/cm   // counted on her finished cloth
   loom 75 cm              // the widest cloth that she can weave
   waste 30 cm             // the length of each thread that isn't woven, fringe included
-  checkpoint 50 threads   // how often she ties a counting cord: 40 if left out
+  round 2 threads         // what she lays to the far peg and back, from 1 to 8: 1 if left out
+  checkpoint 50 threads   // how often she ties a counting cord, which could also be `25 rounds`
 }
 
 piece scarf {
@@ -68,8 +69,17 @@ Declare a name before you use it, and put it in quotes if it has spaces. Capital
 
 If a warp is meant to be lopsided, write `warp asymmetric { … }`. It has the same threads, and gets no warning.
 
+## Winding in rounds
+A weaver changes color only where a round begins, so a warp is workable for her only if every unbroken run of one yarn is a whole number of her rounds. Stripes of one yarn that meet make one run, even across the edge of a fixed band, a repeat or a mirror. So `mirror { 4 a  3 b }` works in rounds of 2, and `mirror { 4 a } around 3 b` doesn't. No band is padded or trimmed, and a refusal offers only widths that work in her rounds:
+
+    warp: belt by Juana can't be 2 cm wide: the bands make nothing within 0.1 cm of that in rounds of 2 threads. The nearest workable widths are 1.8 cm (18 threads) and 2.2 cm (22 threads).
+
+If her round is above 1, her sheets and warnings count rounds, and the totals and ties give both, as in `10 rounds (20 threads)`. The `fit` table, the previews and the offers count threads for everyone.
+
+A checkpoint has to be whole rounds, and at most 100,000 threads. Left out, it's 40 threads, rounded up to whole rounds.
+
 ## How the stretch is shared
-The width comes first. The program takes the workable thread count that's nearest to the piece's width, even if another within the tolerance would look more even. Then, of the layouts with exactly that count, it takes the most even:
+The width comes first. The program takes the workable thread count that's nearest to the piece's width, even if another within the tolerance would look more even. Then, of the workable layouts with exactly that count, it takes the most even:
 1. It finds the one fraction by which every range would stretch to make the whole threads that fit in the piece's width, if stripes and repeats could come in parts. That gives each range an ideal count.
 2. A range's penalty is the square of its distance from that ideal, divided by the range's size, which is 20 for `20..40`. A stripe's penalty counts each time that the stripe is wound. A repeat's counts each time that the whole repeat is wound, times the threads in one turn of it.
 3. The layout with the least total penalty wins.
@@ -78,27 +88,28 @@ The most even layout can still be far from even, if few make that count. At 20 t
 
 ## What's proved, and what's tested
 The proofs start from a design that has been read, with its jobs chosen by `--piece` and `--weaver`. They stop at the numbers, before those are put into words, tables and pictures. These are proved for every design:
-- Each job gets one warp or one refusal, in the order of the jobs. It gets a warp exactly when some stretching of the bands fits the weaver's loom and is within the piece's tolerance, with the width rounded to 0.01 cm.
-- A warp has the design's stripes in order, each within its range, and they add up exactly to its thread count. It fits the loom, and is within the tolerance.
+- Each job gets one warp or one refusal, in the order of the jobs. It gets a warp exactly when some stretching of the bands fits the weaver's loom, works in her rounds and is within the piece's tolerance, with the width rounded to 0.01 cm.
+- A warp works in her rounds exactly when every unbroken run of one yarn is a whole number of them, however its bands were written. With a round of 1, every warp does.
+- A warp has the design's stripes in order, each within its range, and they add up exactly to its thread count. It fits the loom, works in her rounds, and is within the tolerance.
 - No workable thread count is nearer to the piece's width than the one that's taken. A tie goes to the narrower.
 - A band with no ranges has the same threads at every width, and a `mirror` reads the same from both edges. So does a warp that's all in one `mirror`, whatever center is accepted.
 - A band fails the check for `fixed` only if it has a range. The check for a center passes every stripe, every band with no range and up to 100,000 threads that read the same both ways, and every repeat of, or mirror around, a band that it passes. That the file's reader refuses no others is only tested.
-- A warp is found to need a warning exactly when its threads don't read the same from both edges and the design isn't `asymmetric`. The thread that's found is the first that differs, with its color from each edge.
-- The thread counts that a refusal offers can be wound, and none that can is nearer on its side of the width.
+- A warp is found to need a warning exactly when its threads don't read the same from both edges and the design isn't `asymmetric`. The thread that's found is the first that differs, with its color from each edge. Naming the round that it's in is only tested.
+- The thread counts that a refusal offers can be wound in her rounds, and none that can is nearer on its side of the width.
 - If the same weaver asks for an offered width, it's accepted at any tolerance, and comes out that wide. Up to 100 threads/cm it has the offered thread count too. Above that, several counts round to one width.
-- A warp's steps give each thread its color and add up to the thread count. Each running total is right, no checkpoint is skipped or misnumbered, and only a checkpoint splits a stripe.
+- A warp's steps and checkpoints are whole rounds. Winding them gives each thread its color, and adds up to the thread count. Each running total is right, no checkpoint is skipped or misnumbered, and only a checkpoint splits a stripe.
 - The order is for just the warps that fit, counting every copy, with take-up and waste. No thread's color is left out of it. It has enough cones of each yarn, and one fewer wouldn't be enough. Its meters and grams are rounded up by less than one, and what's left over is the rest of the cones' weight.
 - An order is refused as too large to count only if the jobs could take over 2^56 cm of yarn.
 
 That each stripe's yarn is declared, that a `fixed` band has no range, and that a mirror's center is symmetric, is checked each time a file is read. Overflow and indexes are checked as the program runs, so the proofs don't rule out a crash.
 
-The rest is only tested. Most of those tests write small random designs as files, run the commands, and compare what comes out with a slow model that lists every possible warp:
-- Reading the file, whatever its comments and line breaks, and whether it says `asymmetric`, choosing jobs by `--piece` and `--weaver`, the words of a warning or a refusal, reporting them from every command, even when the output is lost, and typing an offered width back into the file.
+The rest is only tested. Most of those tests write small random designs as files, with rounds from 1 to 8, run the commands, and compare what comes out with a slow model that lists every possible warp:
+- Reading the file, whatever its comments and line breaks, whether it says `asymmetric`, each weaver's round and checkpoint, choosing jobs by `--piece` and `--weaver`, the words of a warning or a refusal, reporting them from every command, even when the output is lost, and typing an offered width back into the file.
 - The printed sheets. The tests wind each one, step by step, and recount the printed order from what they wound.
 - The booklet's steps, warnings, order and refusals, which are recounted in the same way, the names in each sheet's table heading, and the color of every thread in its pictures and of every swatch.
 - The colors of the terminal's previews.
 - That the most even layout is taken, by the rule above.
 
-Examples test the messages for mistakes in a file, that every kind of apostrophe matches every other, and that a booklet never replaces its design. A simulation with crashes and a failing disk tests that it's saved whole or not at all. test/run.sh runs the built program, and recounts a sheet and a booklet of 100,000 threads. It tries a fixed center and a lopsided warp at that size too.
+Examples test the messages for mistakes in a file, that every kind of apostrophe matches every other, and that a booklet never replaces its design. A simulation with crashes and a failing disk tests that it's saved whole or not at all. test/run.sh runs the built program, and recounts a sheet and a booklet of 100,000 threads. It tries a fixed center, a lopsided warp and rounds of 8 at that size too, and gives a shawl on a loom of 3,000 threads a second in each round.
 
 The booklet's page layout hasn't been tried in a browser. The tests read its HTML, and not its style sheet.
