@@ -155,6 +155,7 @@ pub proof fn whole_runs_are_enough(threads: [Color], round: Round) {
   require has_whole_runs(threads, round)
   claim is_whole_rounds(threads, round)
 
+  // Each change of yarn is the end of a run, and so is the end of the warp.
   prove every at in 1..threads.size { threads[at - 1] == threads[at] or at % round == 0 } by {
     runs_end_with_rounds(threads, at, round)
   }
