@@ -8,8 +8,15 @@ pub type PerCm = Decimal(2)
 pub type Density = PerCm where 0 < it <= 100_000
 pub type Percent = Int where 0 <= it <= 100
 pub type Rgb = Int where 0 <= it <= 0xffffff
+pub type Grams = Int where 0 <= it <= 100_000
 
-pub data Yarn { name: Text, rgb: Rgb, meters_per_kg: Count, cone_grams: Count }
+pub data Yarn {
+  name: Text,
+  rgb: Rgb,
+  meters_per_kg: Count,
+  cone_grams: Count,
+  shelf_grams: Grams = 0,  // what the cooperative already has
+}
 
 pub data Weaver {
   name: Text,

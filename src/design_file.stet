@@ -1,7 +1,9 @@
 // Reads a design file. README.md describes what it holds.
 import scan { Scanner }
 import ./bands { Band, Count, max_count }
-import ./design { Cm, Density, Design, Job, Length, PerCm, Percent, Piece, Rgb, Weaver, Yarn }
+import ./design {
+  Cm, Density, Design, Grams, Job, Length, PerCm, Percent, Piece, Rgb, Weaver, Yarn,
+}
 import ./notation
 import ./rounds { Round, max_round }
 import ./tokens { Names, next_offset, read_word }
@@ -88,11 +90,12 @@ fn Draft.all_jobs(self) -> List<Job> {
 
 fn read_yarn(edit input: Scanner, edit names: Names) -> Yarn {
   name = names.read_new(edit input)
-  var rgb: Rgb? = none, runs: Count? = none, cone: Count? = none
-  read_fields(edit input, ["color", "runs", "cone"], (field, edit value) => match field {
+  var rgb: Rgb? = none, runs: Count? = none, cone: Count? = none, shelf_grams: Grams = 0
+  read_fields(edit input, ["color", "runs", "cone", "have"], (field, edit value) => match field {
     "color" => rgb = read_rgb(edit value)
     "runs" => runs = read_count(edit value, "m/kg")
-    else => cone = read_count(edit value, "g")
+    "cone" => cone = read_count(edit value, "g")
+    else => shelf_grams = read_grams(edit value)
   })
 
   Yarn {
@@ -100,6 +103,7 @@ fn read_yarn(edit input: Scanner, edit names: Names) -> Yarn {
     rgb: rgb else fail missing(input, name, "color #23356b"),
     meters_per_kg: runs else fail missing(input, name, "runs 13500 m/kg"),
     cone_grams: cone else fail missing(input, name, "cone 250 g"),
+    shelf_grams,
   }
 }
 
@@ -230,6 +234,17 @@ fn read_count(edit input: Scanner, unit: Str) -> Count {
   count = tokens.read_count(edit input)
   input.expect_token(unit)
   count
+}
+
+fn read_grams(edit input: Scanner) -> Grams {
+  start = next_offset(edit input)
+  if input.eat_word(numerals).to_int() is some(number)
+      and Grams.of(number) is some(grams)
+      and tokens.eat_keyword(edit input, "g") {
+    return grams
+  }
+
+  fail input.error_at(start, "expected whole grams such as 300 g, from 0 to 100000")
 }
 
 // A third place is refused even if it's 0, since many people write 1.200 for twelve hundred.

@@ -33,7 +33,7 @@ test "everyone makes one of everything, unless the file says who makes what" {
 test "a mistake in a field is named" {
   expect problem_with("waste 35 cm", "") == "4: Ana needs something like `waste 30 cm`"
   expect problem_with("width 3 cm", "width 3 cm width 4 cm") == "6: `width` is given twice"
-  expect problem_with("cone", "skein") == "2: expected color, runs, cone or a closing brace"
+  expect problem_with("cone", "skein") == "2: expected color, runs, cone, have or a closing brace"
   expect problem_with("#cc0000", "#c00") == "2: expected a color such as #23356b"
   expect problem_with("3 cm", each("3 in", "3", "-3 cm", "3,5 cm", "3.001 cm", "100001 cm"))
     == "6: expected a length such as 24.75 cm, up to 100000"
@@ -43,6 +43,36 @@ test "a mistake in a field is named" {
   expect problem_with("8.5", "0").starts_with("5: expected a density")
   expect problem_with("8.5", each("0.01", "5001"))
     == "5: a loom has to hold from 1 to 100000 threads"
+}
+
+test "what we have is given anywhere among a yarn's fields, and is 0 if it's left out" {
+  grams = each(0, 1, 300, 100_000)
+  field = each("color #cc0000", "runs 1000 m/kg", "runs 1000 m/kg cone 10 g")
+  text = design_text.replace(field, each("have {grams} g {field}", "{field} have {grams} g"))
+  [rojo, anil] = parse(design_text).yarns else panic("the sample has two yarns")
+  expect parse(text).yarns == [Yarn { ..rojo, shelf_grams: grams }, Yarn { ..anil, shelf_grams: 0 }]
+}
+
+test "what we have is whole grams, up to 100,000, and is given once" {
+  weight = each(
+    "100001 g",
+    "99999999999999999999 g",
+    "-1 g",
+    "+1 g",
+    "12.5 g",
+    "12.0 g",
+    "1.200 g",
+    "1,200 g",
+    "1 200 g",
+    "2 kg",
+    "300 grams",
+    "300",
+    "g",
+    "",
+  )
+  expect problem_with("cone", "have {weight} cone")
+    == "2: expected whole grams such as 300 g, from 0 to 100000"
+  expect problem_with("cone", "have 0 g have 0 g cone") == "2: `have` is given twice"
 }
 
 fn with_winding(fields: Str) -> Text { design_text.replace("checkpoint 10 threads", fields) }
