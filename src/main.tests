@@ -594,6 +594,106 @@ test "a lopsided warp's warning names the first round that differs" with scenari
   })
 }
 
+// Five scarves that take 210 g of a, 70 g of b and no q'an. Each argument adds to a yarn's fields.
+fn scarves_text(a: Str = "", b: Str = "", unused: Str = "") -> Text {
+  """
+    design Test
+    yarn a \{ color #1f2f63 runs 10000 m/kg cone 100 g {a} }
+    yarn b \{ color #b81f45 runs 10000 m/kg cone 100 g {b} }
+    yarn q'an \{ color #f0c040 runs 10000 m/kg cone 100 g {unused} }
+    weaver Juana \{ density 10 threads/cm loom 50 cm waste 30 cm }
+    weaver Ixchel \{ density 10 threads/cm loom 50 cm waste 25 cm round 2 threads }
+    piece scarf \{ width 40 cm length 100 cm takeup 10% }
+    warp \{ mirror \{ 150 a } around 100 b }
+    make 5 scarf by Juana
+
+    """
+}
+
+fn printed_order(table: Str, jobs: Str = "5 × scarf by Juana") -> CommandResult {
+  stdout = """
+    Test: yarn order
+
+    {table}
+
+    This is warp yarn only, with take-up and loom waste. Weft is extra.
+    For: {jobs}.
+
+    """
+  CommandResult { stdout }
+}
+
+test "the order uses what we have first, and doesn't write it back" with scenarios {
+  text = scarves_text(a: "have 120 g")
+  table = """
+    Yarn   Length  Weight   Have        Buy  Left over
+    a     2,100 m   210 g  120 g  1 × 100 g       10 g
+    b       700 m    70 g    0 g  1 × 100 g       30 g
+    """
+  with_belt(text, () => {
+    expect run_command("order d.warp") == printed_order(table)
+    expect scenarios.read_file("d.warp") == text
+  })
+}
+
+test "just enough on the shelf buys none, and a gram less buys a cone" with scenarios {
+  text = scarves_text(a: "have 210 g", b: "have 69 g")
+  table = """
+    Yarn   Length  Weight   Have        Buy  Left over
+    a     2,100 m   210 g  210 g       none        0 g
+    b       700 m    70 g   69 g  1 × 100 g       99 g
+    """
+  with_belt(text, () => { expect run_command("order d.warp") == printed_order(table) })
+}
+
+test "more than a cone can be left over, and a yarn that isn't used has no row" with scenarios {
+  text = scarves_text(a: "have 100000 g", b: "have 1500 g", unused: "have 500 g")
+  table = """
+    Yarn   Length  Weight       Have   Buy  Left over
+    a     2,100 m   210 g  100,000 g  none   99,790 g
+    b       700 m    70 g    1,500 g  none    1,430 g
+    """
+  with_belt(text, () => { expect run_command("order d.warp") == printed_order(table) })
+}
+
+test "the Have column is left out if every row would say 0 g" with scenarios {
+  text = scarves_text(a: "have 0 g", unused: "have 500 g")
+  table = """
+    Yarn   Length  Weight        Buy  Left over
+    a     2,100 m   210 g  3 × 100 g       90 g
+    b       700 m    70 g  1 × 100 g       30 g
+    """
+  with_belt(text, () => { expect run_command("order d.warp") == printed_order(table) })
+}
+
+test "the weavers share one shelf, and an order for one of them counts all of it" with scenarios {
+  text = scarves_text(a: "have 150 g", b: "have 84 g") + "make 1 scarf by Ixchel"
+  together = """
+    Yarn   Length  Weight   Have        Buy  Left over
+    a     2,505 m   251 g  150 g  2 × 100 g       99 g
+    b       835 m    84 g   84 g       none        0 g
+    """
+  alone = """
+    Yarn  Length  Weight   Have   Buy  Left over
+    a      405 m    41 g  150 g  none      109 g
+    b      135 m    14 g   84 g  none       70 g
+    """
+  with_belt(text, () => {
+    expect run_command("order d.warp")
+      == printed_order(together, "5 × scarf by Juana, 1 × scarf by Ixchel")
+    expect run_command("order d.warp --weaver Ixchel")
+      == printed_order(alone, "1 × scarf by Ixchel")
+  })
+}
+
+test "a mistake in what we have is shown where it's written" with scenarios {
+  (text, line) = each((scarves_text(a: "have 12.5 g"), 2), (scarves_text(b: "have 100001 g"), 3))
+  with_belt(text, () => {
+    expect run_command("order d.warp")
+      == rejected("d.warp:{line}:56: expected whole grams such as 300 g, from 0 to 100000")
+  })
+}
+
 // The rest take drawn designs from the text of a file to what's printed, and compare that with a
 // model. To see the file for a seed that fails, put `trace(design.file())` in `with_design`.
 

@@ -8,8 +8,8 @@ pub data Line {
   cm: Size,
   meters: Int,
   grams: Int,
-  cones: Int,
-  spare_grams: Int,  // what's left on the last cone
+  cones: Int,        // how many to buy
+  spare_grams: Int,  // what's on the shelf once the warps are wound
 }
 
 // A color's total is too large to count.
@@ -21,17 +21,22 @@ pub spec fn cm_needed(warps: [Warp], color: Int) -> Int {
   )
 }
 
-// A gram holds as many millimeters as a kilogram holds meters.
-spec fn mm_on(cones: Int, yarn: Yarn) -> Int { cones * yarn.cone_grams * yarn.meters_per_kg }
+// The length on the shelf and on this many new cones. A gram holds as many millimeters as a
+// kilogram holds meters.
+spec fn mm_after_buying(cones: Int, yarn: Yarn) -> Int {
+  (yarn.shelf_grams + cones * yarn.cone_grams) * yarn.meters_per_kg
+}
 
-// There are enough cones, and one fewer wouldn't be. The length and the weight are rounded up to a
-// meter and a gram, and the rest of the cones' weight is spare.
+// The cones are the fewest that are enough with what's on the shelf. The length and the weight are
+// rounded up to a meter and a gram, and the rest of the shelf and the cones is spare.
 spec fn has_right_amounts(line: Line, yarn: Yarn) -> Bool {
   mm = line.cm * 10
-  mm_on(line.cones - 1, yarn) < mm <= mm_on(line.cones, yarn)
+  line.cones >= 0
+    and mm <= mm_after_buying(line.cones, yarn)
+    and (line.cones == 0 or mm_after_buying(line.cones - 1, yarn) < mm)
     and (line.meters - 1) * 100 < line.cm <= line.meters * 100
     and (line.grams - 1) * yarn.meters_per_kg < mm <= line.grams * yarn.meters_per_kg
-    and line.grams + line.spare_grams == line.cones * yarn.cone_grams
+    and line.grams + line.spare_grams == yarn.shelf_grams + line.cones * yarn.cone_grams
 }
 
 // The order has a line for each yarn, with what just these warps take of it.
@@ -77,18 +82,23 @@ fn line_for(color: Color, yarn: Yarn, cm: Size) -> Line {
   claim result.color == color and result.cm == cm
   claim has_right_amounts(result, yarn)
 
-  // What's called spare is less than a cone, and using it all for weft leaves enough for the warps.
-  claim 0 <= result.spare_grams < yarn.cone_grams
-  claim cm * 10 + result.spare_grams * yarn.meters_per_kg <= mm_on(result.cones, yarn)
+  // We never buy a yarn that we have enough of, or a cone that would be left over whole.
+  claim (result.cones == 0) == (result.grams <= yarn.shelf_grams)
+  claim if result.cones > 0 or yarn.shelf_grams == 0 { result.spare_grams < yarn.cone_grams }
+
+  // Using all that's called spare for weft leaves enough for the warps.
+  claim result.spare_grams >= 0
+  claim cm * 10 + result.spare_grams * yarn.meters_per_kg <= mm_after_buying(result.cones, yarn)
 
   grams = (cm * 10).ceil_div(yarn.meters_per_kg)
-  cones = grams.ceil_div(yarn.cone_grams)
+  lacking_grams = max(grams - yarn.shelf_grams, 0)
+  cones = lacking_grams.ceil_div(yarn.cone_grams)
   Line {
     color,
     cm,
     meters: cm.ceil_div(100),
     grams,
     cones,
-    spare_grams: cones * yarn.cone_grams - grams,
+    spare_grams: yarn.shelf_grams + cones * yarn.cone_grams - grams,
   }
 }

@@ -27,3 +27,21 @@ test "a part of a gram is rounded up, and isn't counted as spare" {
   expect lines([warp_of(7)], [fine])
     == [Line { color: 0, cm: 1400, meters: 14, grams: 2, cones: 1, spare_grams: 8 }]
 }
+
+test "the shelf is used first, and cones make up the rest" {
+  (shelf_grams, cones, spare_grams) =
+    each((1, 2, 9), (2, 1, 0), (11, 1, 9), (12, 0, 0), (13, 0, 1), (100_000, 0, 99_988))
+  expect lines([warp_of(6)], [Yarn { ..yarn, shelf_grams }])
+    == [Line { color: 0, cm: 1200, meters: 12, grams: 12, cones, spare_grams }]
+}
+
+test "the shelf counts once, however many warps share it" {
+  expect lines([warp_of(5, copies: 2), warp_of(5)], [Yarn { ..yarn, shelf_grams: 10 }])[0].cones
+    == 2
+}
+
+test "a shelf that's short by a part of a gram isn't enough" {
+  fine = Yarn { ..yarn, meters_per_kg: 13_500, shelf_grams: 1 }
+  expect lines([warp_of(7)], [fine])
+    == [Line { color: 0, cm: 1400, meters: 14, grams: 2, cones: 1, spare_grams: 9 }]
+}

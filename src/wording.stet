@@ -12,6 +12,13 @@ pub data Table { headings: List<Text>, alignments: List<Align>, rows: List<Row> 
 // On paper, a row that's about one yarn has a swatch of its color.
 pub data Row { cells: List<Text>, color: Color? = none, ends_group: Bool = false }
 
+fn Table.remove_column(edit self, heading: Text) {
+  at = @headings.find(heading) else panic("the table has this column")
+  _ = @headings.remove(at)
+  _ = @alignments.remove(at)
+  for edit row in @rows { _ = row.cells.remove(at) }
+}
+
 pub fn cm(length: Cm) -> Text { "{length.text().without_trailing_zeros()} cm" }
 
 pub fn threads(count: Int) -> Text { count.with_noun("thread", "threads") }
@@ -129,13 +136,15 @@ pub fn final_count(warp: Warp, yarns: [Yarn]) -> Text {
 }
 
 pub fn order(plan: Plan) -> Table {
-  Table {
-    headings: ["Yarn", "Length", "Weight", "Buy", "Left over"],
-    alignments: [:left, :right, :right, :right, :right],
-    rows: plan.order
-      .filter(line => line.cones > 0)
-      .map(line => order_row(line, plan.yarns[line.color])),
+  used = plan.order.filter(line => line.cm > 0)
+  var table = Table {
+    headings: ["Yarn", "Length", "Weight", "Have", "Buy", "Left over"],
+    alignments: [:left, :right, :right, :right, :right, :right],
+    rows: used.map(line => order_row(line, plan.yarns[line.color])),
   }
+
+  if used.all(line => plan.yarns[line.color].shelf_grams == 0) { table.remove_column("Have") }
+  table
 }
 
 fn order_row(line: Line, yarn: Yarn) -> Row {
@@ -143,13 +152,20 @@ fn order_row(line: Line, yarn: Yarn) -> Row {
     cells: [
       yarn.name,
       "{line.meters.with_commas()} m",
-      "{line.grams.with_commas()} g",
-      "{line.cones.with_commas()} × {yarn.cone_grams.with_commas()} g",
-      "{line.spare_grams.with_commas()} g",
+      grams(line.grams),
+      grams(yarn.shelf_grams),
+      if line.cones == 0 {
+        "none"
+      } else {
+        "{line.cones.with_commas()} × {grams(yarn.cone_grams)}"
+      },
+      grams(line.spare_grams),
     ],
     color: line.color,
   }
 }
+
+fn grams(weight: Int) -> Text { "{weight.with_commas()} g" }
 
 // An order may go to the shop by itself, so it says what it does and doesn't cover.
 pub fn order_notes(plan: Plan) -> List<Text> {
