@@ -10,7 +10,7 @@ pub type Band =
   | mirror(side: List<Band>, center: List<Band>)  // The center has one band or none.
   | fixed(List<Band>)
 
-pub data Yarn { name: Text, hex: Text, meters_per_kg: Int, cone_grams: Int }
+pub data Yarn { name: Text, hex: Text, meters_per_kg: Int, cone_grams: Int, have: Int? }
 
 // Lengths and densities count in hundredths, and a checkpoint in threads.
 pub data Weaver { name: Text, density: Int, loom: Int, waste: Int, checkpoint: Int, round: Int = 1 }
@@ -135,6 +135,7 @@ pub fn Design.file(self) -> Text {
   var text = "design {quoted(@title)}\n"
   for yarn in @yarns {
     text.add("yarn {quoted(yarn.name)} \{ color {yarn.hex} runs {yarn.meters_per_kg} m/kg")
+    if yarn.have is some(grams) { text.add(" have {grams} g") }
     text.add(" cone {yarn.cone_grams} g }\n")
   }
 
@@ -263,6 +264,11 @@ fn draw_warp_in_rounds(edit rng: Rng) -> (List<Band>, Int) {
   }
 }
 
+fn draw_have(edit rng: Rng) -> Int? {
+  if rng.chance(0.25) { return none }
+  one_of(edit rng, [0, rng.below(20), rng.below(2000), 100_000])
+}
+
 // The looms and the widths are near to what the bands make, so that each outcome is common.
 pub fn draw(seed: Int) -> Design {
   var rng = random.new(seed)
@@ -274,6 +280,7 @@ pub fn draw(seed: Int) -> Design {
 
   sizes = all_warps(warp).filter(one => can_wind(one, usual_round)).map(one => Int(one.size))
   usual_density = one_of(edit rng, [100, 500, 1000, 1650, 2000, 4000, 30_000])
+  has_shelf = rng.chance(0.5)
 
   var yarns = List<Yarn>(), weavers = List<Weaver>(), pieces = List<Piece>(), makes = List<Job>()
   for name in yarn_names {
@@ -282,6 +289,7 @@ pub fn draw(seed: Int) -> Design {
       hex: "#{rng.below(1 << one_of(edit rng, [12, 24, 24])).hex(6)}",
       meters_per_kg: one_of(edit rng, [1, 1000, 13_500, 1 + rng.below(100_000)]),
       cone_grams: one_of(edit rng, [1, 10, 250, 1 + rng.below(2000)]),
+      have: if has_shelf { draw_have(edit rng) } else { none },
     })
   }
 

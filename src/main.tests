@@ -814,6 +814,30 @@ test "a drawn design's booklet winds the same warps, and draws each thread in it
   })
 }
 
+// Returns what each command gives for the design, with the yarn order cut out, and the booklet too.
+fn all_but_the_order(design: drawn.Design) -> (List<CommandResult>, Text) {
+  scenarios.write_file("drawn.warp", design.file())
+  var outcomes = ["fit", "sheets", "preview", "booklet --out out.html"].map(
+    command => run_command("{command} drawn.warp")
+  )
+  outcomes.push(CommandResult { ..run_command("order drawn.warp"), stdout: "" })
+  expect scenarios.read_file("drawn.warp") == design.file()
+  (outcomes, saved_booklet().cut_text("yarn order</h2>").0)
+}
+
+type ShelfGrams = Int where 0 <= it <= 100_000
+
+test "what we have changes nothing but a drawn design's order" (seed: Int, shelf: [ShelfGrams; 4])
+    with scenarios {
+  var bare = drawn.draw(seed), stocked = drawn.draw(seed)
+  for color, grams in shelf {
+    bare.yarns[color].have = none
+    stocked.yarns[color].have = grams
+  }
+
+  with_design(bare, () => { expect all_but_the_order(stocked) == all_but_the_order(bare) })
+}
+
 type Columns = Int where 1 <= it <= 30
 
 test "a drawn design's previews blend the threads that its sheets wind" (

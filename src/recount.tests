@@ -213,17 +213,29 @@ pub fn Expected.check_order(self, order: Page, warps: [List<Int>]) {
   }
 
   var lines: List<List<Text>> = [["Yarn", "Length", "Weight", "Buy", "Left over"]]
+  var have_column: List<Text> = ["Have"]
   for color, yarn in @design.yarns {
     if used_cm[color] == 0 { continue }
+    have = yarn.have else 0
     grams = (used_cm[color] * 1000).ceil_div(yarn.meters_per_kg * 100)
-    cones = (used_cm[color] * 1000).ceil_div(yarn.meters_per_kg * 100 * yarn.cone_grams)
+    short_mm = used_cm[color] * 10 - have * yarn.meters_per_kg
+    cones = if short_mm > 0 { short_mm.ceil_div(yarn.meters_per_kg * yarn.cone_grams) } else { 0 }
     lines.push([
       yarn.name,
       "{used_cm[color].ceil_div(100).with_commas()} m",
       "{grams.with_commas()} g",
-      "{cones.with_commas()} × {yarn.cone_grams.with_commas()} g",
-      "{(cones * yarn.cone_grams - grams).with_commas()} g",
+      if have < grams {
+        "{cones.with_commas()} × {yarn.cone_grams.with_commas()} g"
+      } else {
+        "none"
+      },
+      "{(have + cones * yarn.cone_grams - grams).with_commas()} g",
     ])
+    have_column.push("{have.with_commas()} g")
+  }
+
+  if have_column[1..].any(cell => cell != "0 g") {
+    for at, cell in have_column { lines[at].insert(3, cell) }
   }
 
   expect order.title == "{@design.title}: yarn order" and order.above.is_empty()
