@@ -2,10 +2,10 @@ design "Lago de Atitlán"
 
 yarn añil     { color #1f2f63  runs 13500 m/kg  cone 250 g }
 yarn celeste  { color #3fa3c4  runs 13500 m/kg  cone 250 g }
-yarn grana    { color #b81f45  runs 13500 m/kg  cone 250 g }
+yarn grana    { color #b81f45  runs 13500 m/kg  cone 250 g  have 138 g }
 yarn achiote  { color #e8742a  runs 13500 m/kg  cone 100 g }
 yarn pericón  { color #f0c040  runs 13500 m/kg  cone 100 g }
-yarn verde    { color #1e8560  runs 13500 m/kg  cone 100 g }
+yarn verde    { color #1e8560  runs 13500 m/kg  cone 100 g  have 95 g }
 yarn crudo    { color #f3ead6  runs 10000 m/kg  cone 250 g }
 
 weaver Juana    { density 20 threads/cm    loom 75 cm  waste 30 cm  round 2 threads }

@@ -33,6 +33,9 @@ recount 649 20
 grep -qF '= 649 rounds (1,298 threads).' sheet
 "$PROGRAM" booklet "$example" --out atitlan.html
 test "$(grep -c '<h2>' atitlan.html)" = 7
+"$PROGRAM" order "$example" > out
+grep -qxF 'grana     4,881 m    362 g  138 g  1 × 250 g       26 g' out
+grep -qxF 'verde     1,069 m     80 g   95 g       none       15 g' out
 
 { cat "$example"; echo "make 1 shawl by Catarina"; } > refused.warp
 code=0
@@ -81,6 +84,15 @@ grep -F 'viewBox="0 0 100000 1"' largest.html | tr '<' '\n' | awk -F"'" '
     for (i = 0; i < $4; i++) { print $8; drawn++ }
   }' > drawn
 cat wound wound | cmp - drawn
+
+# The fullest shelf leaves the largest sheet as it was, and saves 100,000 of red's 1 g cones.
+sed '/^yarn/s/}/have 100000 g }/' largest.warp > stocked.warp
+"$PROGRAM" sheets stocked.warp | cmp - sheet
+bare_cones=$("$PROGRAM" order largest.warp | tr -d , | awk '$1 == "red" { print $6 }')
+stocked_cones=$("$PROGRAM" order stocked.warp | tr -d , | awk '$1 == "red" { print $8 }')
+test $((bare_cones - stocked_cones)) = 100000
+"$PROGRAM" booklet stocked.warp --out stocked.html
+test "$(grep -c '>100,000 g<' stocked.html)" = 2
 
 # The largest round fills the loom too, with a run across each edge of the repeat.
 sed 's/checkpoint 1 threads/round 8 threads  checkpoint 1 rounds/
