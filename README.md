@@ -28,7 +28,7 @@ The exit code is 1 if a width was refused, 2 for a mistake in the file or the co
 design "Camino real"
 
 yarn añil  { color #1f2f63  runs 13500 m/kg  cone 250 g }
-yarn grana { color #b81f45  runs 13500 m/kg  cone 250 g }
+yarn grana { color #b81f45  runs 13500 m/kg  cone 250 g  have 300 g }  // what's on the shelf
 yarn crudo { color #f3ead6  runs 10000 m/kg  cone 100 g }
 
 weaver Juana {
@@ -69,6 +69,17 @@ Declare a name before you use it, and put it in quotes if it has spaces. Capital
 
 If a warp is meant to be lopsided, write `warp asymmetric { … }`. It has the same threads, and gets no warning.
 
+## Using the yarn on the shelf
+A yarn's `have` is whole grams, from 0 to 100,000, and is 0 if it's left out. The order uses that first, and buys the fewest cones that make up the rest:
+
+    Yarn   Length  Weight   Have        Buy  Left over
+    a     2,100 m   210 g  120 g  1 × 100 g       10 g
+    b       700 m    70 g  250 g       none      180 g
+
+`Length` and `Weight` are what the warps take, and `Left over` is what will be on the shelf afterward. A yarn that no warp uses has no row, and `Have` is left out if every row would say `0 g`. Nothing but the order depends on `have`.
+
+The program never changes the design file, so weigh the shelf and write the numbers in before each order. An order with `--piece` or `--weaver` counts the whole shelf too, so two of them would count the same yarn twice. Make one order for everyone, or lower `have` between them.
+
 ## Winding in rounds
 A weaver changes color only where a round begins, so a warp is workable for her only if every unbroken run of one yarn is a whole number of her rounds. Stripes of one yarn that meet make one run, even across the edge of a fixed band, a repeat or a mirror. So `mirror { 4 a  3 b }` works in rounds of 2, and `mirror { 4 a } around 3 b` doesn't. No band is padded or trimmed, and a refusal offers only widths that work in her rounds:
 
@@ -98,18 +109,19 @@ The proofs start from a design that has been read, with its jobs chosen by `--pi
 - The thread counts that a refusal offers can be wound in her rounds, and none that can is nearer on its side of the width.
 - If the same weaver asks for an offered width, it's accepted at any tolerance, and comes out that wide. Up to 100 threads/cm it has the offered thread count too. Above that, several counts round to one width.
 - A warp's steps and checkpoints are whole rounds. Winding them gives each thread its color, and adds up to the thread count. Each running total is right, no checkpoint is skipped or misnumbered, and only a checkpoint splits a stripe.
-- The order is for just the warps that fit, counting every copy, with take-up and waste. No thread's color is left out of it. It has enough cones of each yarn, and one fewer wouldn't be enough. Its meters and grams are rounded up by less than one, and what's left over is the rest of the cones' weight.
+- The order is for just the warps that fit, counting every copy, with take-up and waste. No thread's color is left out of it. It buys the fewest cones of each yarn that are enough with what we have, and none exactly when we have enough. Its meters and grams are what the warps take, rounded up by less than one. What's left over is what we have, plus the cones, less those grams.
 - An order is refused as too large to count only if the jobs could take over 2^56 cm of yarn.
 
 That each stripe's yarn is declared, that a `fixed` band has no range, and that a mirror's center is symmetric, is checked each time a file is read. Overflow and indexes are checked as the program runs, so the proofs don't rule out a crash.
 
 The rest is only tested. Most of those tests write small random designs as files, with rounds from 1 to 8, run the commands, and compare what comes out with a slow model that lists every possible warp:
-- Reading the file, whatever its comments and line breaks, whether it says `asymmetric`, each weaver's round and checkpoint, choosing jobs by `--piece` and `--weaver`, the words of a warning or a refusal, reporting them from every command, even when the output is lost, and typing an offered width back into the file.
-- The printed sheets. The tests wind each one, step by step, and recount the printed order from what they wound.
+- Reading the file, whatever its comments and line breaks, whether it says `asymmetric`, each yarn's `have`, each weaver's round and checkpoint, choosing jobs by `--piece` and `--weaver`, the words of a warning or a refusal, reporting them from every command, even when the output is lost, and typing an offered width back into the file.
+- The printed sheets. The tests wind each one, step by step, and recount the printed order from what they wound, with its choice of rows and columns.
+- That `have` changes nothing but the order, and that no command changes the design file.
 - The booklet's steps, warnings, order and refusals, which are recounted in the same way, the names in each sheet's table heading, and the color of every thread in its pictures and of every swatch.
 - The colors of the terminal's previews.
 - That the most even layout is taken, by the rule above.
 
-Examples test the messages for mistakes in a file, that every kind of apostrophe matches every other, and that a booklet never replaces its design. A simulation with crashes and a failing disk tests that it's saved whole or not at all. test/run.sh runs the built program, and recounts a sheet and a booklet of 100,000 threads. It tries a fixed center, a lopsided warp and rounds of 8 at that size too, and gives a shawl on a loom of 3,000 threads a second in each round.
+Examples test the messages for mistakes in a file, that every kind of apostrophe matches every other, and that a booklet never replaces its design. A simulation with crashes and a failing disk tests that it's saved whole or not at all. test/run.sh runs the built program, and recounts a sheet and a booklet of 100,000 threads. It tries a fixed center, a lopsided warp, a full shelf and rounds of 8 at that size too, and gives a shawl on a loom of 3,000 threads a second in each round.
 
 The booklet's page layout hasn't been tried in a browser. The tests read its HTML, and not its style sheet.
