@@ -98,25 +98,36 @@ The width comes first. The program takes the workable thread count that's neares
 The most even layout can still be far from even, if few make that count. At 20 threads/cm, `mirror { fixed { 12 b } repeat 2..20 { 6..60 a 4 b } }` gives 11 repeats of 15 a for 22.1 cm, and 4 repeats of 49 a for 22.4 cm. A range outside the repeat can take up the odd threads: with `around 1..40 a`, those become 8 repeats of 21, and 8 of 22. Look at the preview before you wind.
 
 ## What's proved, and what's tested
-The proofs start from a design that has been read, with its jobs chosen by `--piece` and `--weaver`. They stop at the numbers, before those are put into words, tables and pictures. These are proved for every design:
-- Each job gets one warp or one refusal, in the order of the jobs. It gets a warp exactly when some stretching of the bands fits the weaver's loom, works in her rounds and is within the piece's tolerance, with the width rounded to 0.01 cm.
-- A warp works in her rounds exactly when every unbroken run of one yarn is a whole number of them, however its bands were written. With a round of 1, every warp does.
+The proofs start once a design has been read and its jobs have been chosen. A job is one piece by one weaver. They stop before the answers are put into words, tables and pictures, so all that's printed is only tested. These are proved for every design.
+
+Widths, which are rounded to 0.01 cm:
+- Each job gets one warp or one refusal, in the order of the jobs. It gets a warp exactly when some stretching of the bands fits the weaver's loom, works in her rounds and is within the piece's tolerance.
 - A warp has the design's stripes in order, each within its range, and they add up exactly to its thread count. It fits the loom, works in her rounds, and is within the tolerance.
 - No workable thread count is nearer to the piece's width than the one that's taken. A tie goes to the narrower.
-- A band with no ranges has the same threads at every width, and a `mirror` reads the same from both edges. So does a warp that's all in one `mirror`, whatever center is accepted.
-- A band fails the check for `fixed` only if it has a range. The check for a center passes every stripe, every band with no range and up to 100,000 threads that read the same both ways, and every repeat of, or mirror around, a band that it passes. That the file's reader refuses no others is only tested.
-- A warp is found to need a warning exactly when its threads don't read the same from both edges and the design isn't `asymmetric`. The thread that's found is the first that differs, with its color from each edge. Naming the round that it's in is only tested.
-- The thread counts that a refusal offers can be wound in her rounds, and none that can is nearer on its side of the width.
+- A refusal offers the nearest workable thread count on each side of the width, wherever there is one.
 - If the same weaver asks for an offered width, it's accepted at any tolerance, and comes out that wide. Up to 100 threads/cm it has the offered thread count too. Above that, several counts round to one width.
-- A warp's steps and checkpoints are whole rounds. Winding them gives each thread its color, and adds up to the thread count. Each running total is right, no checkpoint is skipped or misnumbered, and only a checkpoint splits a stripe.
-- The order is for just the warps that fit, counting every copy, with take-up and waste. No thread's color is left out of it. It buys the fewest cones of each yarn that are enough with what we have, and none exactly when we have enough. Its meters and grams are what the warps take, rounded up by less than one. What's left over is what we have, plus the cones, less those grams.
+
+Fixed bands and mirrors:
+- A band with no ranges has the same threads at every width.
+- A `mirror` reads the same from both edges, whatever center is accepted. So does a warp that's all in one `mirror`.
+- The check on a `fixed` band passes every band with no range. The check on a center passes every kind that the table of bands lists, though one with no range may be refused above 100,000 threads. That reading the file refuses none of those for another reason is only tested.
+- A warp is picked out for a warning exactly when it doesn't read the same from both edges and the design isn't `asymmetric`. The first thread that differs is found, with its color from each edge.
+
+Winding:
+- A warp works in a weaver's rounds exactly when every unbroken run of one yarn is a whole number of them, however its bands were written. With a round of 1, every warp does.
+- A warp's steps and checkpoints are whole rounds. Winding them gives each thread its color, and adds up to the thread count. Each running total of rounds is right, no checkpoint is skipped or misnumbered, and only a checkpoint splits a stripe.
+
+Yarn:
+- Each yarn's total counts every thread of every copy of the warps that fit, and no others. A thread's length includes take-up and waste, and is rounded up to a centimeter. The total is then rounded up to a meter and a gram.
+- The order buys the fewest cones of each yarn that are enough with what we have, and none exactly when we have enough. What's left over is what we have, plus the cones, less the weight. This holds for one order at a time: two orders count the same shelf, and together can leave us short.
 - An order is refused as too large to count only if the jobs could take over 2^56 cm of yarn.
 
-That each stripe's yarn is declared, that a `fixed` band has no range, and that a mirror's center is symmetric, is checked each time a file is read. Overflow and indexes are checked as the program runs, so the proofs don't rule out a crash.
+Each time a file is read, the program checks that each stripe's yarn is declared, that a `fixed` band has no range, and that a mirror's center is symmetric. Overflow and indexes are checked as the program runs, so the proofs don't rule out a crash.
 
 The rest is only tested. Most of those tests write small random designs as files, with rounds from 1 to 8, run the commands, and compare what comes out with a slow model that lists every possible warp:
 - Reading the file, whatever its comments and line breaks, whether it says `asymmetric`, each yarn's `have`, each weaver's round and checkpoint, choosing jobs by `--piece` and `--weaver`, the words of a warning or a refusal, reporting them from every command, even when the output is lost, and typing an offered width back into the file.
-- The printed sheets. The tests wind each one, step by step, and recount the printed order from what they wound, with its choice of rows and columns.
+- The printed sheets, which the tests wind step by step. That includes the numbers that are worked out for printing: the `From` column, rounds given as threads, the center, the final count of each color, and the round that a warning names.
+- The printed order, which is recounted from those sheets. That includes giving a row to every yarn that's used, and when `Have` is shown.
 - That `have` changes nothing but the order, and that no command changes the design file.
 - The booklet's steps, warnings, order and refusals, which are recounted in the same way, the names in each sheet's table heading, and the color of every thread in its pictures and of every swatch.
 - The colors of the terminal's previews.
