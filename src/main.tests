@@ -4,7 +4,7 @@ import ./drawn
 import ./evenness
 import ./read_booklet
 import ./read_screen
-import ./recount { Expected }
+import ./recount { Expected, Page }
 import ./samples { belt_text, design_text }
 
 fn with_tool(scene: fn()) {
@@ -683,6 +683,59 @@ test "the weavers share one shelf, and an order for one of them counts all of it
       == printed_order(together, "5 × scarf by Juana, 1 × scarf by Ixchel")
     expect run_command("order d.warp --weaver Ixchel")
       == printed_order(alone, "1 × scarf by Ixchel")
+  })
+}
+
+const part_note = "This is only part of the work, so the yarn on the shelf isn't counted.\n"
+
+fn printed_part(table: Str, jobs: Str = "5 × scarf by Juana") -> CommandResult {
+  CommandResult { stdout: printed_order(table, jobs).stdout.replace("For:", "{part_note}For:") }
+}
+
+const all_bought = """
+  Yarn   Length  Weight        Buy  Left over
+  a     2,100 m   210 g  3 × 100 g       90 g
+  b       700 m    70 g  1 × 100 g       30 g
+  """
+
+test "an order for part of the work leaves the shelf alone, and says so" with scenarios {
+  with_belt(scarves_text(a: "have 250 g") + "make 5 scarf by Ixchel", () => {
+    expect run_command("order d.warp --weaver Juana") == printed_part(all_bought)
+    expect run_command("booklet d.warp --weaver Juana --out out.html") == CommandResult {}
+    Page { rows, below, .. } = read_booklet.read(saved_booklet()).order.page
+    printed = read_screen.order(printed_part(all_bought).stdout)
+    expect rows == printed.rows and below == printed.below
+  })
+}
+
+test "a job that's left out makes an order partial, even if it would be refused" with scenarios {
+  shawl = "piece shawl \{ width 65 cm length 200 cm takeup 10% }  make 1 shawl by Juana"
+  with_belt(scarves_text(b: "have 70 g") + shawl, () => {
+    expect run_command("order d.warp --piece scarf") == printed_part(all_bought)
+  })
+}
+
+test "an option that leaves no job out still uses the shelf" with scenarios {
+  table = """
+    Yarn   Length  Weight   Have        Buy  Left over
+    a     4,125 m   413 g  250 g  2 × 100 g       37 g
+    b     1,375 m   138 g    0 g  2 × 100 g       62 g
+    """
+  with_belt(scarves_text(a: "have 250 g") + "make 5 scarf by Ixchel", () => {
+    expect run_command("order d.warp --piece scarf")
+      == printed_order(table, "5 × scarf by Juana, 5 × scarf by Ixchel")
+  })
+}
+
+test "a partial order doesn't speak of the shelf if we have none of its yarns" with scenarios {
+  table = """
+    Yarn   Length  Weight        Buy  Left over
+    a     2,025 m   203 g  3 × 100 g       97 g
+    b       675 m    68 g  1 × 100 g       32 g
+    """
+  with_belt(scarves_text(a: "have 0 g", unused: "have 500 g") + "make 5 scarf by Ixchel", () => {
+    expect run_command("order d.warp --weaver Ixchel")
+      == printed_order(table, "5 × scarf by Ixchel")
   })
 }
 
