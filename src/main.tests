@@ -1,4 +1,5 @@
 // These tests run the real main on a simulated machine.
+import random
 import server/scenarios { CommandResult, run_command }
 import ./drawn
 import ./evenness
@@ -853,6 +854,49 @@ test "--piece and --weaver give the sheets and the order for just those warps" (
     check_sheets_and_order(Expected(design, jobs.filter(job => job.piece == piece)), by_piece)
     check_sheets_and_order(Expected(design, jobs.filter(job => job.weaver == weaver)), by_weaver)
     check_sheets_and_order(Expected(design, jobs.last_items(1)), "{by_piece} {by_weaver}")
+  })
+}
+
+// Returns the options for some orders that cover each job once.
+fn divide(jobs: [drawn.Job], edit rng: random.Rng) -> List<Text> {
+  var orders = List<Text>(), left = copy jobs
+  while rng.choice(left) is some(chosen) {
+    drawn.Job { piece, weaver, .. } = copy chosen
+    by_piece = "--piece '{piece.name}'"
+    by_weaver = "--weaver '{weaver.name}'"
+    (options, covered): (Text, List<drawn.Job>) = match rng.below(3) {
+      0 => (by_piece, jobs.filter(job => job.piece == piece))
+      1 => (by_weaver, jobs.filter(job => job.weaver == weaver))
+      else => ("{by_piece} {by_weaver}", [chosen])
+    }
+
+    if not covered.all(job => left.has(job)) { continue }
+    orders.push(options)
+    left.retain(job => not covered.has(job))
+  }
+
+  orders
+}
+
+test "however the work is divided among orders, they and the shelf are enough for it" (seed: Int)
+    with scenarios {
+  var design = drawn.draw(seed), rng = random.new(seed)
+  expected = Expected(design, design.jobs())
+  with_design(copy design, () => {
+    used_cm = expected.used_cm(wind_sheets(expected))
+
+    // A shelf with a share of what's needed is the one that it hurts most to count twice.
+    for color, edit yarn in design.yarns {
+      yarn.have = min(rng.below(used_cm[color] * 10 / yarn.meters_per_kg + 2), 100_000)
+    }
+
+    scenarios.write_file("drawn.warp", design.file())
+    orders = divide(design.jobs(), edit rng)
+      .map(options => read_screen.order(run_command("order drawn.warp {options}").stdout))
+    for color, yarn in design.yarns {
+      grams = (yarn.have else 0) + orders.sum(order => order.grams_to_buy(yarn.name))
+      expect grams * yarn.meters_per_kg >= used_cm[color] * 10
+    }
   })
 }
 

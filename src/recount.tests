@@ -206,12 +206,29 @@ fn Expected.final_count(self, warp: [Int], round: Int) -> Text {
 }
 
 // Adds up the warps that were wound from the sheets, a thread at a time.
-pub fn Expected.check_order(self, order: Page, warps: [List<Int>]) {
+pub fn Expected.used_cm(self, warps: [List<Int>]) -> List<Int> {
   var used_cm = List.filled(@design.yarns.size, 0)
   for at, Made { job, .. } in @made {
     for color in warps[at] { used_cm[color] += job.copies * job.thread_cm() }
   }
 
+  used_cm
+}
+
+// Reads a cell such as "3 × 100 g" in an order.
+pub fn Page.grams_to_buy(self, yarn: Str) -> Int {
+  row = @rows[1..].first_where(row => row.cells[0] == yarn) else return 0
+  cell = row.cells[@rows[0].cells.find("Buy") else panic("an order has a Buy column")]
+  if cell == "none" { return 0 }
+  [cones, grams] = cell.replace(",", "").words().filter_map(word => word.to_int()) else {
+    panic("{cell} isn't a number of cones")
+  }
+
+  cones * grams
+}
+
+pub fn Expected.check_order(self, order: Page, warps: [List<Int>]) {
+  used_cm = @used_cm(warps)
   var lines: List<List<Text>> = [["Yarn", "Length", "Weight", "Buy", "Left over"]]
   var have_column: List<Text> = ["Have"]
   for color, yarn in @design.yarns {
