@@ -1,7 +1,7 @@
 # Notes
 
 ## Open questions about the spec
-- Should orders for one weaver or one piece share out the shelf? The file doesn't say whose the yarn is, so each order counts all of it. Each is enough by itself, but two that are bought together count the shelf twice, and can leave us short. README.md says to make one order, or to lower `have` between them.
+None.
 
 ## Rules that must always hold
 1. The stripes on my sheet add up exactly to the warp's thread count, and each checkpoint tells me how many threads I have really wound.
@@ -9,7 +9,7 @@
 3. A fixed band never changes, and no other band stretches past its range.
 4. I'm never given a warp that's wider than my loom, or that misses the piece's width by more than its tolerance.
 5. A width is refused only if no warp in my rounds can make it. The widths that I'm offered instead work in my rounds, and are the nearest that do.
-6. The yarn order never leaves us short of a color.
+6. The yarn order never leaves us short of a color. However I divide a file's work among orders by `--piece` and `--weaver`, they and the shelf together are enough.
 7. I'm warned of every warp that doesn't read the same from both edges, unless my file says that it's meant, and never of one that does.
 8. Every step and checkpoint on my sheet is a whole number of my rounds, and winding them gives exactly the warp's threads. No band is padded or trimmed to make that so.
 9. If I give no `round`, I can wind any warp that the bands allow and my loom holds, and my sheets and refusals never speak of rounds, whatever other weavers do.
@@ -42,9 +42,9 @@
 - A fixed band is wound once for each time that a repeat around it runs, and backward in a mirror's second half.
 - Neighboring stripes of one yarn are one step on a sheet. A stripe that crosses a checkpoint is split there, and the last thread is always a checkpoint.
 - A thread's length is the piece's length, plus take-up on that, plus the weaver's waste, rounded up to a centimeter.
-- The order pools each color across the weavers, and then rounds up to whole meters and grams. It buys the fewest whole cones that make up those grams with what we have. What's left over is what we have, plus the cones, less those grams. The order has no weft and no allowance for mistakes. With `--piece` or `--weaver`, it covers just those warps, and counts the whole shelf.
+- The order pools each color across the weavers, and then rounds up to whole meters and grams. It buys the fewest whole cones that make up those grams with what we have. What's left over is what we have, plus the cones, less those grams. The order has no weft and no allowance for mistakes. With `--piece` or `--weaver`, it covers just those warps.
 - `have` is whole grams from 0 to 100,000, written as `cone` is, with no comma or point. Left out, it's 0.
-- The order has a row for just the yarns that its warps use, even if there's `none` to buy. It has a `Have` column only if we have some of one of those yarns.
+- The order has a row for just the yarns that its warps use, even if there's `none` to buy. It has a `Have` column only if it uses the shelf and we have some of one of those yarns.
 - A `//` comment runs to the end of its line. A line ends at LF, CR LF, CR, a vertical tab, a form feed, U+0085, U+2028 or U+2029.
 - Names match whatever their case, but accents count. `'`, `’`, `‘` and `ʼ` are one letter, which can also begin a name, so declaring both `q'an` and `q’an` is a duplicate. `qan` is another name. The same goes for `--piece` and `--weaver`, and a name is printed as it was declared.
 - A piece and a weaver can be paired in only one `make` line.

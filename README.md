@@ -78,7 +78,13 @@ A yarn's `have` is whole grams, from 0 to 100,000, and is 0 if it's left out. Th
 
 `Length` and `Weight` are what the warps take, and `Left over` is what will be on the shelf afterward. A yarn that no warp uses has no row, and `Have` is left out if every row would say `0 g`. Nothing but the order depends on `have`.
 
-The program never changes the design file, so weigh the shelf and write the numbers in before each order. An order with `--piece` or `--weaver` counts the whole shelf too, so two of them would count the same yarn twice. Make one order for everyone, or lower `have` between them.
+The program never changes the design file, so weigh the shelf and write the numbers in before each order.
+
+If `--piece` or `--weaver` leaves out any of the file's jobs, even one whose width would be refused, the order doesn't use the shelf, so that two orders can't count the same yarn. It's the order that you'd get with no `have` in the file, and its `Left over` is only what's left of the new cones. If we have some of a yarn that has a row, it says so, in the booklet too:
+
+    This is only part of the work, so the yarn on the shelf isn't counted.
+
+To use the shelf for part of the work, keep only those `make` lines in the file, and order without the options. That order counts the whole shelf, so lower `have` by what it takes before you order the rest.
 
 ## Winding in rounds
 A weaver changes color only where a round begins, so a warp is workable for her only if every unbroken run of one yarn is a whole number of her rounds. Stripes of one yarn that meet make one run, even across the edge of a fixed band, a repeat or a mirror. So `mirror { 4 a  3 b }` works in rounds of 2, and `mirror { 4 a } around 3 b` doesn't. No band is padded or trimmed, and a refusal offers only widths that work in her rounds:
@@ -119,7 +125,8 @@ Winding:
 
 Yarn:
 - Each yarn's total counts every thread of every copy of the warps that fit, and no others. A thread's length includes take-up and waste, and is rounded up to a centimeter. The total is then rounded up to a meter and a gram.
-- The order buys the fewest cones of each yarn that are enough with what we have, and none exactly when we have enough. What's left over is what we have, plus the cones, less the weight. This holds for one order at a time: two orders count the same shelf, and together can leave us short.
+- The order buys the fewest cones of each yarn that are enough with what we have, and none exactly when we have enough. What's left over is what we have, plus the cones, less the weight.
+- An order that leaves out any of the file's jobs counts what we have as 0 g, and its cones alone are enough for its warps. Any other counts the whole shelf.
 - An order is refused as too large to count only if the jobs could take over 2^56 cm of yarn.
 
 Each time a file is read, the program checks that each stripe's yarn is declared, that a `fixed` band has no range, and that a mirror's center is symmetric. Overflow and indexes are checked as the program runs, so the proofs don't rule out a crash.
@@ -127,7 +134,8 @@ Each time a file is read, the program checks that each stripe's yarn is declared
 The rest is only tested. Most of those tests write small random designs as files, with rounds from 1 to 8, run the commands, and compare what comes out with a slow model that lists every possible warp:
 - Reading the file, whatever its comments and line breaks, whether it says `asymmetric`, each yarn's `have`, each weaver's round and checkpoint, choosing jobs by `--piece` and `--weaver`, the words of a warning or a refusal, reporting them from every command, even when the output is lost, and typing an offered width back into the file.
 - The printed sheets, which the tests wind step by step. That includes the numbers that are worked out for printing: the `From` column, rounds given as threads, the center, the final count of each color, and the round that a warning names.
-- The printed order, which is recounted from those sheets. That includes giving a row to every yarn that's used, and when `Have` is shown.
+- The printed order, which is recounted from those sheets. That includes giving a row to every yarn that's used, and when `Have` and the line about part of the work are shown.
+- That the printed orders and the shelf together are enough, however the work is divided by `--piece` and `--weaver`.
 - That `have` changes nothing but the order, and that no command changes the design file.
 - The booklet's steps, warnings, order and refusals, which are recounted in the same way, the names in each sheet's table heading, and the color of every thread in its pictures and of every swatch.
 - The colors of the terminal's previews.

@@ -42,16 +42,16 @@ type Failure = bad_input(Text) | lost_output(Text)
 
 fn read_plan(file: Path, options: Options) -> Plan {
   text = io.read_text(file) catch e { fail Failure.bad_input("{e.unquoted()}") }
-  var design = design_file.parse(text) catch e {
+  design = design_file.parse(text) catch e {
     fail Failure.bad_input("{file}:{e.line}:{e.column}: {e.message}")
   }
 
-  design.jobs.retain(job => is_selected(job, options.piece, options.weaver))
-  if design.jobs.is_empty() {
+  jobs = design.jobs.filter(job => is_selected(job, options.piece, options.weaver))
+  if jobs.is_empty() {
     fail Failure.bad_input("{file}: nothing to be made matches that --piece or --weaver")
   }
 
-  Plan(design) catch e {
+  Plan(design, jobs) catch e {
     fail Failure.bad_input("{file}: that takes too much {e.name} to count")
   }
 }

@@ -667,7 +667,7 @@ test "the Have column is left out if every row would say 0 g" with scenarios {
   with_belt(text, () => { expect run_command("order d.warp") == printed_order(table) })
 }
 
-test "the weavers share one shelf, and an order for one of them counts all of it" with scenarios {
+test "the weavers share one shelf, and an order for one of them counts none of it" with scenarios {
   text = scarves_text(a: "have 150 g", b: "have 84 g") + "make 1 scarf by Ixchel"
   together = """
     Yarn   Length  Weight   Have        Buy  Left over
@@ -675,15 +675,14 @@ test "the weavers share one shelf, and an order for one of them counts all of it
     b       835 m    84 g   84 g       none        0 g
     """
   alone = """
-    Yarn  Length  Weight   Have   Buy  Left over
-    a      405 m    41 g  150 g  none      109 g
-    b      135 m    14 g   84 g  none       70 g
+    Yarn  Length  Weight        Buy  Left over
+    a      405 m    41 g  1 × 100 g       59 g
+    b      135 m    14 g  1 × 100 g       86 g
     """
   with_belt(text, () => {
     expect run_command("order d.warp")
       == printed_order(together, "5 × scarf by Juana, 1 × scarf by Ixchel")
-    expect run_command("order d.warp --weaver Ixchel")
-      == printed_order(alone, "1 × scarf by Ixchel")
+    expect run_command("order d.warp --weaver Ixchel") == printed_part(alone, "1 × scarf by Ixchel")
   })
 }
 

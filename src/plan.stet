@@ -10,11 +10,19 @@ pub type Plan {
   pub readonly title: Text,
   pub readonly yarns: List<Yarn>,
   pub readonly is_asymmetric: Bool,
+  pub readonly is_partial: Bool,  // whether it leaves out any of the file's jobs
   pub readonly warps: List<Warp>,
   pub readonly refusals: List<Refusal>,
   pub readonly order: List<order.Line>,
 }
-  claim order.is_order_for(@order, @warps, @yarns)
+  claim order.is_order_for(@order, @warps, if @is_partial { without_shelf(@yarns) } else { @yarns })
+  // An order for part of the work is enough even if other orders use up the shelf.
+  claim if @is_partial {
+    every color, line in @order {
+      order.cm_needed(@warps, color) * 10
+        <= line.cones * @yarns[color].cone_grams * @yarns[color].meters_per_kg
+    }
+  }
   // No thread has a color that the order leaves out.
   claim every warp in @warps {
     every color in warp.threads { color < @order.size }
@@ -54,28 +62,32 @@ fn matches(name: Str, wanted: Text?) -> Bool {
   tokens.name_key(typed) == tokens.name_key(name)
 }
 
+fn without_shelf(yarns: [Yarn]) -> List<Yarn> { yarns.map(yarn => Yarn { ..yarn, shelf_grams: 0 }) }
+
 // What these jobs would take if each filled its loom.
 spec fn most_cm(jobs: [Job]) -> Int {
   jobs.sum(job => job.weaver.capacity() * job.thread_cm() * job.copies)
 }
 
-pub fn Plan.new(design: Design) -> Plan {
-  claim if fails { most_cm(design.jobs) > 1 << 56 }
-  claim if succeeds { result.warps.size + result.refusals.size == design.jobs.size }
+// Plans some or all of the design's jobs.
+pub fn Plan.new(design: Design, jobs: [Job]) -> Plan {
+  claim if fails { most_cm(jobs) > 1 << 56 }
+  claim if succeeds { result.warps.size + result.refusals.size == jobs.size }
   claim if succeeds {
     result.title == design.title
       and result.yarns == design.yarns
       and result.is_asymmetric == design.is_asymmetric
+      and result.is_partial == (jobs != design.jobs)
   }
 
   // Each job that can be made has a warp, and each other has a refusal, once and in order.
   claim if succeeds {
-    result.warps.map(warp => warp.job) == design.jobs.filter(job => can_make(design.warp, job))
+    result.warps.map(warp => warp.job) == jobs.filter(job => can_make(design.warp, job))
   }
 
   claim if succeeds {
     result.refusals.map(refusal => refusal.job)
-      == design.jobs.filter(job => not can_make(design.warp, job))
+      == jobs.filter(job => not can_make(design.warp, job))
   }
 
   // Each of those is right for its own job.
@@ -100,9 +112,9 @@ pub fn Plan.new(design: Design) -> Plan {
   }
 
   var warps = List<Warp>(), refusals = List<Refusal>()
-  for at, job in design.jobs {
+  for at, job in jobs {
     invariant every color in 0..design.yarns.size {
-      order.cm_needed(warps, color) <= most_cm(design.jobs[..at])
+      order.cm_needed(warps, color) <= most_cm(jobs[..at])
     }
 
     match fitting.fit(design.warp, job) {
@@ -111,12 +123,15 @@ pub fn Plan.new(design: Design) -> Plan {
     }
   }
 
+  // The file doesn't say whose the shelf is, so only an order for all of the work may use it.
+  is_partial = jobs != design.jobs
   Plan {
     title: design.title,
     yarns: design.yarns,
     is_asymmetric: design.is_asymmetric,
+    is_partial,
     warps,
     refusals,
-    order: order.lines(warps, design.yarns),
+    order: order.lines(warps, if is_partial { without_shelf(design.yarns) } else { design.yarns }),
   }
 }

@@ -229,11 +229,14 @@ pub fn Page.grams_to_buy(self, yarn: Str) -> Int {
 
 pub fn Expected.check_order(self, order: Page, warps: [List<Int>]) {
   used_cm = @used_cm(warps)
+  is_partial = @made.size + @refused.size < @design.jobs().size
+  var is_shelf_passed_over = false
   var lines: List<List<Text>> = [["Yarn", "Length", "Weight", "Buy", "Left over"]]
   var have_column: List<Text> = ["Have"]
   for color, yarn in @design.yarns {
     if used_cm[color] == 0 { continue }
-    have = yarn.have else 0
+    var have = yarn.have else 0
+    if is_partial and have > 0 { (have, is_shelf_passed_over) = (0, true) }
     grams = (used_cm[color] * 1000).ceil_div(yarn.meters_per_kg * 100)
     short_mm = used_cm[color] * 10 - have * yarn.meters_per_kg
     cones = if short_mm > 0 { short_mm.ceil_div(yarn.meters_per_kg * yarn.cone_grams) } else { 0 }
@@ -257,11 +260,15 @@ pub fn Expected.check_order(self, order: Page, warps: [List<Int>]) {
 
   expect order.title == "{@design.title}: yarn order" and order.above.is_empty()
   expect order.rows.map(row => row.cells) == lines
-  expect order.below == @order_notes()
+  expect order.below == @order_notes(is_shelf_passed_over)
 }
 
-fn Expected.order_notes(self) -> List<Text> {
+fn Expected.order_notes(self, is_shelf_passed_over: Bool) -> List<Text> {
   var notes: List<Text> = ["This is warp yarn only, with take-up and loom waste. Weft is extra."]
+  if is_shelf_passed_over {
+    notes.push("This is only part of the work, so the yarn on the shelf isn't counted.")
+  }
+
   if not @made.is_empty() { notes.push("For: {listed(@made.map(made => made.job))}.") }
   if not @refused.is_empty() {
     notes.push("NOT INCLUDED, as the width was refused: {listed(@refused)}.")

@@ -143,8 +143,12 @@ pub fn order(plan: Plan) -> Table {
     rows: used.map(line => order_row(line, plan.yarns[line.color])),
   }
 
-  if used.all(line => plan.yarns[line.color].shelf_grams == 0) { table.remove_column("Have") }
+  if plan.is_partial or not has_a_used_yarn_on_shelf(plan) { table.remove_column("Have") }
   table
+}
+
+fn has_a_used_yarn_on_shelf(plan: Plan) -> Bool {
+  plan.order.any(line => line.cm > 0 and plan.yarns[line.color].shelf_grams > 0)
 }
 
 fn order_row(line: Line, yarn: Yarn) -> Row {
@@ -170,6 +174,10 @@ fn grams(weight: Int) -> Text { "{weight.with_commas()} g" }
 // An order may go to the shop by itself, so it says what it does and doesn't cover.
 pub fn order_notes(plan: Plan) -> List<Text> {
   var notes: List<Text> = ["This is warp yarn only, with take-up and loom waste. Weft is extra."]
+  if plan.is_partial and has_a_used_yarn_on_shelf(plan) {
+    notes.push("This is only part of the work, so the yarn on the shelf isn't counted.")
+  }
+
   if not plan.warps.is_empty() {
     notes.push("For: {job_list(plan.warps.map(warp => warp.job))}.")
   }

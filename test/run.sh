@@ -37,6 +37,11 @@ test "$(grep -c '<h2>' atitlan.html)" = 7
 grep -qxF 'grana     4,881 m    362 g  138 g  1 × 250 g       26 g' out
 grep -qxF 'verde     1,069 m     80 g   95 g       none       15 g' out
 
+# Ordered a piece at a time, the example's 362 g of grana take a cone for each.
+for piece in scarf runner shawl; do
+  "$PROGRAM" order "$example" --piece $piece | grep -q '^grana .* 1 × 250 g'
+done
+
 { cat "$example"; echo "make 1 shawl by Catarina"; } > refused.warp
 code=0
 "$PROGRAM" fit refused.warp > out 2> err || code=$?
