@@ -211,6 +211,18 @@ test "a booklet never replaces its design, and one that can't be saved exits wit
   })
 }
 
+const not_a_booklet = "--out would overwrite a file that isn't a booklet"
+
+test "a booklet doesn't replace another design" with scenarios {
+  other = design_text.replace("Little belt", "Other")
+  with_tool(() => {
+    scenarios.write_file("other.warp", other)
+    before = run_command("fit other.warp")
+    expect run_command("booklet belt.warp --out other.warp") == rejected(not_a_booklet)
+    expect scenarios.read_file("other.warp") == other and run_command("fit other.warp") == before
+  })
+}
+
 test "whatever fails, the booklet is the old one or the new one" with scenarios {
   with_tool(() => {
     expect run_command("booklet belt.warp --piece belt --weaver Ana --out out.html")

@@ -55,6 +55,14 @@ if [ -w /dev/full ]; then
   test "$code" = 3
 fi
 
+# A design that came through a pipe isn't replaced by its booklet.
+cp "$example" piped.warp
+code=0
+cat piped.warp | "$PROGRAM" booklet /dev/stdin --out piped.warp 2> err || code=$?
+test "$code" = 2
+grep -qxF "warp: --out would overwrite a file that isn't a booklet" err
+cmp "$example" piped.warp
+
 # In any round, a shawl on a loom of 3,000 threads takes under a second of processor time, even if
 # every one of the example's stripes can stretch across the loom.
 for round in 1 2 3 4 5 6 7 8; do
