@@ -15,7 +15,7 @@ None.
 9. If I give no `round`, I can wind any warp that the bands allow and my loom holds, and my sheets and refusals never speak of rounds, whatever other weavers do.
 10. What we have on the shelf changes only the yarn order, and never a warp, a sheet or a refusal.
 11. If the file has no `have`, the order buys all that the warps take, and never speaks of the shelf.
-12. The program never changes the design file.
+12. The program never changes any design file.
 
 ## Other rules
 - A fixed band is fixed in threads, as a tied jaspe band is. So it comes out narrower for a weaver who sets her threads closer.
@@ -49,4 +49,4 @@ None.
 - Names match whatever their case, but accents count. `'`, `’`, `‘` and `ʼ` are one letter, which can also begin a name, so declaring both `q'an` and `q’an` is a duplicate. `qan` is another name. The same goes for `--piece` and `--weaver`, and a name is printed as it was declared.
 - A piece and a weaver can be paired in only one `make` line.
 - Lengths and densities have at most two decimal places, even if the rest are zeros, so `1.200 cm` is refused. Numbers go up to 100,000, and so do the threads on a loom. Take-up goes up to 100%, and bands nest 100 deep.
-- A booklet replaces the file that `--out` names, unless that's the design itself.
+- A file that `--out` names has to be readable even if it's empty. If `--out` is refused with exit code 2, the warnings are still reported, but the refused widths aren't.

@@ -13,6 +13,12 @@ Build it with `stet release -o out/warp`, and then try:
 
 The booklet has all of the others. Open it in a browser and print it. On each page of a sheet, the table's heading names the design, the piece and the weaver. `--piece` and `--weaver` work with every command, and each can be given once.
 
+A booklet replaces an ordinary file, named directly or through a link, only if it's empty or begins with exactly `<!doctype html>`, as every booklet does. So another web page that begins that way is replaced too. Any other file is left as it is, with exit code 2, or 3 if it can't be read:
+
+    warp: --out would overwrite a file that isn't a booklet
+
+The file is looked at once, before the booklet is made. Pipes, devices and the standard streams aren't looked at, so take care where the shell's `>` and `>>` send them. A link to the file that they've been sent to counts as the stream.
+
 A width that can't be made is refused, and the other warps are still written:
 
     warp: shawl by Catarina can't be 65 cm wide: that's wider than the 50 cm loom. The nearest workable width is 49.94 cm (824 threads).
@@ -78,7 +84,7 @@ A yarn's `have` is whole grams, from 0 to 100,000, and is 0 if it's left out. Th
 
 `Length` and `Weight` are what the warps take, and `Left over` is what will be on the shelf afterward. A yarn that no warp uses has no row, and `Have` is left out if every row would say `0 g`. Nothing but the order depends on `have`.
 
-The program never changes the design file, so weigh the shelf and write the numbers in before each order.
+The program never changes a design file, so weigh the shelf and write the numbers in before each order.
 
 If `--piece` or `--weaver` leaves out any of the file's jobs, even one whose width would be refused, the order doesn't use the shelf, so that two orders can't count the same yarn. It's the order that you'd get with no `have` in the file, and its `Left over` is only what's left of the new cones. If we have some of a yarn that has a row, it says so, in the booklet too:
 
@@ -104,7 +110,7 @@ The width comes first. The program takes the workable thread count that's neares
 The most even layout can still be far from even, if few make that count. At 20 threads/cm, `mirror { fixed { 12 b } repeat 2..20 { 6..60 a 4 b } }` gives 11 repeats of 15 a for 22.1 cm, and 4 repeats of 49 a for 22.4 cm. A range outside the repeat can take up the odd threads: with `around 1..40 a`, those become 8 repeats of 21, and 8 of 22. Look at the preview before you wind.
 
 ## What's proved, and what's tested
-The proofs start once a design has been read and its jobs have been chosen. A job is one piece by one weaver. They stop before the answers are put into words, tables and pictures, so all that's printed is only tested. These are proved for every design.
+The proofs start once a design has been read and its jobs have been chosen. A job is one piece by one weaver. Apart from the one about files, they stop before the answers are put into words, tables and pictures, so all that's printed is only tested. These are proved for every design.
 
 Widths, which are rounded to 0.01 cm:
 - Each job gets one warp or one refusal, in the order of the jobs. It gets a warp exactly when some stretching of the bands fits the weaver's loom, works in her rounds and is within the piece's tolerance.
@@ -129,6 +135,9 @@ Yarn:
 - An order that leaves out any of the file's jobs counts what we have as 0 g, and its cones alone are enough for its warps. Any other counts the whole shelf.
 - An order is refused as too large to count only if the jobs could take over 2^56 cm of yarn.
 
+Files:
+- The program changes no file but by saving a booklet, and it saves one only after the check on what it would replace has passed. That the check is right is only tested.
+
 Each time a file is read, the program checks that each stripe's yarn is declared, that a `fixed` band has no range, and that a mirror's center is symmetric. Overflow and indexes are checked as the program runs, so the proofs don't rule out a crash.
 
 The rest is only tested. Most of those tests write small random designs as files, with rounds from 1 to 8, run the commands, and compare what comes out with a slow model that lists every possible warp:
@@ -141,6 +150,6 @@ The rest is only tested. Most of those tests write small random designs as files
 - The colors of the terminal's previews.
 - That the most even layout is taken, by the rule above.
 
-Examples test the messages for mistakes in a file, that every kind of apostrophe matches every other, and that a booklet never replaces its design. A simulation with crashes and a failing disk tests that it's saved whole or not at all. test/run.sh runs the built program, and recounts a sheet and a booklet of 100,000 threads. It tries a fixed center, a lopsided warp, a full shelf and rounds of 8 at that size too, and gives a shawl on a loom of 3,000 threads a second in each round.
+Examples test the messages for mistakes in a file, that every kind of apostrophe matches every other, and that a booklet never replaces its design or a file that can't be read. Files with random bytes, named directly and through links, test that it replaces only an empty file or a booklet. A simulation with crashes and a failing disk tests that it's saved whole or not at all. test/run.sh runs the built program, sends booklets to real streams and pipes, and recounts a sheet and a booklet of 100,000 threads. It tries a fixed center, a lopsided warp, a full shelf and rounds of 8 at that size too, and gives a shawl on a loom of 3,000 threads a second in each round.
 
 The booklet's page layout hasn't been tried in a browser. The tests read its HTML, and not its style sheet.

@@ -10,6 +10,9 @@ import ./wording { Row, Table }
 
 const style: Html = embed "booklet_style.html"
 
+// Every booklet begins with this, which is how an old one is known.
+pub const doctype = "<!doctype html>"
+
 pub fn html(plan: Plan) -> Html {
   """
     <!doctype html>

@@ -1,5 +1,6 @@
 // The command line. Only this module reads or writes anything.
 import cli
+import file_details
 import io
 import system
 import ./bands
@@ -62,10 +63,32 @@ fn print(text: Str) {
   io.write_stdout(text) catch e { fail Failure.lost_output("{e.unquoted()}") }
 }
 
+// Whether saving here would replace an ordinary file that's neither empty nor a booklet.
+fn would_lose_work(out: Path) -> Bool {
+  // A save replaces nothing behind a link that it won't follow, or one in /dev. That's how
+  // /dev/stdout, or a link to it, stays a stream even if the shell has sent it to a file.
+  target = file_details.resolve_link(out) catch io.Error { reason: :denied, .. } { return false }
+  if io.stat_no_follow(target)?.kind != :file { return false }
+  start = io.open(out).reader(max_bytes: booklet.doctype.size).read_all()
+  not start.is_empty() and start != booklet.doctype.bytes
+}
+
+// A booklet is all that's ever saved, and only over what has been looked at.
+claim never uses files except [files.read, io.save_or_print]
+
+claim before io.save_or_print(out, _) {
+  out is some(path) and last would_lose_work(out: path) returned false
+}
+
 fn save_booklet(plan: Plan, out: Path, design: Path) {
-  is_design = io.is_same_file(out, design) catch e { fail Failure.lost_output("{e.unquoted()}") }
-  if is_design { fail Failure.bad_input("--out would overwrite the design") }
-  io.save_or_print(out, add => add(booklet.html(plan).text())) catch e {
+  {
+    if io.is_same_file(out, design) { fail Failure.bad_input("--out would overwrite the design") }
+    if would_lose_work(out) {
+      fail Failure.bad_input("--out would overwrite a file that isn't a booklet")
+    }
+
+    io.save_or_print(out, add => add(booklet.html(plan).text()))
+  } catch io.Error(e) {
     fail Failure.lost_output("{e.unquoted()}")
   }
 }

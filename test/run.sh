@@ -63,6 +63,33 @@ test "$code" = 2
 grep -qxF "warp: --out would overwrite a file that isn't a booklet" err
 cmp "$example" piped.warp
 
+# A booklet replaces an older one. Streams, pipes and devices take one whatever they already hold.
+"$PROGRAM" booklet "$example" --piece scarf --out again.html
+"$PROGRAM" booklet "$example" --out again.html
+cmp again.html atitlan.html
+ln -s /dev/stdout screen
+echo log > log
+"$PROGRAM" booklet "$example" --out /dev/stdout >> log
+"$PROGRAM" booklet "$example" --out screen >> log
+"$PROGRAM" booklet "$example" --out /dev/stderr 2>> log
+{ echo log; cat atitlan.html atitlan.html atitlan.html; } | cmp - log
+"$PROGRAM" booklet "$example" --out /dev/stdout | cmp - atitlan.html
+"$PROGRAM" booklet "$example" --out /dev/null
+mkfifo pipe
+"$PROGRAM" booklet "$example" --out pipe &
+cmp pipe atitlan.html
+wait $!
+
+# A design isn't taken for a stream just because the shell has opened it as one.
+code=0
+"$PROGRAM" booklet "$example" --out piped.warp >> piped.warp 2> err || code=$?
+test "$code" = 2
+ln -s piped.warp linked.warp
+code=0
+"$PROGRAM" booklet "$example" --out linked.warp 1< piped.warp 2> err || code=$?
+test "$code" = 2
+cmp "$example" piped.warp
+
 # In any round, a shawl on a loom of 3,000 threads takes under a second of processor time, even if
 # every one of the example's stripes can stretch across the loom.
 for round in 1 2 3 4 5 6 7 8; do
