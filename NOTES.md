@@ -16,6 +16,7 @@ None.
 10. What we have on the shelf changes only the yarn order, and never a warp, a sheet or a refusal.
 11. If the file has no `have`, the order buys all that the warps take, and never speaks of the shelf.
 12. The program never changes any design file.
+13. I'm warned of a piece exactly when one of its warps that the command covers has at least one and a half times the stripes of another. The warning changes no warp, sheet, refusal or exit code.
 
 ## Other rules
 - A fixed band is fixed in threads, as a tied jaspe band is. So it comes out narrower for a weaver who sets her threads closer.
@@ -37,7 +38,8 @@ None.
 - No stripe or repeat shrinks to nothing: a range starts at 1 or more.
 - Two ranges that are written alike may come out different. Only `mirror` and `repeat` keep bands equal.
 - A warp is lopsided by its fitted threads, however its bands were written, so one design can get a warning at one width and none at another. Two yarns differ even if they have one color. Warnings come in job order.
-- `warp asymmetric` only stops the warnings. A warp that still reads the same from both edges keeps its line about the center.
+- A warp's stripes are its unbroken runs of one yarn, so two yarns of one color make two stripes. A warning's counts set off thousands, as in `1,201 stripes`.
+- `warp asymmetric` only stops the warnings of lopsided warps. A warp that still reads the same from both edges keeps its line about the center.
 - Several bands in a row make a center only if they have no range and at most 100,000 threads. A larger row gets the same message as a lopsided one. `2..2` isn't a range.
 - A fixed band is wound once for each time that a repeat around it runs, and backward in a mirror's second half.
 - Neighboring stripes of one yarn are one step on a sheet. A stripe that crosses a checkpoint is split there, and the last thread is always a checkpoint.
