@@ -843,6 +843,73 @@ test "a mistake in what we have is shown where it's written" with scenarios {
   })
 }
 
+fn unlike(most: Str, fewest: Str) -> Text {
+  "warp: {most} stripes, but {fewest}. Compare their previews before you wind.\n"
+}
+
+const unlike_scarves = """
+  design Test
+  yarn a \{ color #1f2f63 runs 10000 m/kg cone 100 g }
+  yarn b \{ color #b81f45 runs 10000 m/kg cone 100 g }
+  weaver Juana \{ density 20 threads/cm loom 50 cm waste 30 cm }
+  weaver Ixchel \{ density 20.5 threads/cm loom 50 cm waste 30 cm }
+  piece scarf \{ width 22 cm length 100 cm takeup 10% }
+  warp \{ mirror \{ fixed \{ 12 b } repeat 2..20 \{ 6..60 a 4 b } } }
+
+  """
+
+test "two weavers' scarves that don't match get a warning, if the command covers both"
+    with scenarios {
+  table = """
+    Test
+
+    Piece  Weaver  Make  Threads     Width  Asked for
+    scarf  Juana      1      440     22 cm      22 cm
+    scarf  Ixchel     1      448  21.85 cm      22 cm
+
+    """
+  warning = "warp: scarf by Juana has 33 stripes, but scarf by Ixchel has 17. "
+    + "Compare their previews before you wind.\n"
+  with_belt(unlike_scarves, () => {
+    expect run_command("fit d.warp") == CommandResult { stdout: table, stderr: warning }
+    expect run_command("fit d.warp --weaver {each("Juana", "Ixchel")}").stderr == ""
+  })
+}
+
+// Ixchel, Juana and Catarina each make a 2 cm belt, and only Juana's density isn't 10 threads/cm.
+fn three_belts(density: Str, warp: Str) -> Text {
+  belt_text("2", warp)
+      .replace("density 10", "density {density}")
+      .replace("weaver Juana", "{weaver_line("Ixchel")}weaver Juana")
+    + weaver_line("Catarina")
+}
+
+test "half as many stripes again is enough, even if asymmetric, and a tie goes to the earlier job"
+    with scenarios {
+  table = """
+    Test
+
+    Piece  Weaver    Make  Threads  Width  Asked for
+    belt   Ixchel       1       20   2 cm       2 cm
+    belt   Juana        1       30   2 cm       2 cm
+    belt   Catarina     1       20   2 cm       2 cm
+
+    """
+  with_belt(three_belts("15", `warp asymmetric { repeat 2..3 { 2 a  3 a  5 b } }`), () => {
+    expect run_command("fit d.warp") == CommandResult {
+      stdout: table,
+      stderr: unlike("belt by Juana has 6", "belt by Ixchel has 4"),
+    }
+  })
+}
+
+test "28 stripes to 20 is too little for a warning" with scenarios {
+  with_belt(three_belts("14", `warp asymmetric { repeat 1..20 { 1 a  1 b } }`), () => {
+    outcome = run_command("fit d.warp")
+    expect outcome.stdout.contains(" 28 ") and outcome.stderr == ""
+  })
+}
+
 // The rest take drawn designs from the text of a file to what's printed, and compare that with a
 // model. To see the file for a seed that fails, put `trace(design.file())` in `with_design`.
 
@@ -850,7 +917,7 @@ fn with_design(design: drawn.Design, scene: fn()) {
   scenarios.run(main, autostart: false, files: [("drawn.warp", design.file())], scene)
 }
 
-// Every command reports the same lopsided warps and the same refusals.
+// Every command reports the same warnings and the same refusals.
 fn check_report(outcome: CommandResult, expected: Expected, warps: [List<Int>]) {
   expect outcome.stderr == expected.messages(warps)
   expect outcome.exit_code == if expected.refusals.is_empty() { 0 } else { 1 }
@@ -1003,6 +1070,71 @@ test "a drawn design's booklet winds the same warps, and draws each thread in it
     warps = wind_sheets(expected)
     expect run_drawn("booklet", expected, warps, "--out out.html") == ""
     expect expected.check_booklet(read_booklet.read(saved_booklet())) == warps
+  })
+}
+
+// A drawn design's weavers seldom differ enough for a warning. These weavers often do, or tie, and
+// some of their jobs are refused. The jobs come in any order.
+fn draw_unlike_weavers(seed: Int) -> drawn.Design {
+  var design = drawn.draw(seed), rng = random.new(seed)
+  waves = drawn.Band.repeat(drawn.Range { least: 1, most: 12 }, [stripe(1, 2, 0), stripe(1, 1, 1)])
+  design.warp = [stripe(1, 1, rng.below(3)), waves]
+  design.weavers = ["Ana", "Eva", "Rosa", "Ixchel"].map(name => drawn.Weaver {
+    name,
+    density: 100 * (2 + rng.below(4)),
+    loom: 100 * (3 + rng.below(6)),
+    waste: 0,
+    checkpoint: 40,
+  })
+
+  design.pieces = ["belt", "scarf", "shawl"].map(name => drawn.Piece {
+    name,
+    width: 100 * (2 + rng.below(4)),
+    tolerance: 50,
+    length: 100_00,
+    takeup: 0,
+  })
+
+  design.makes = []
+  var jobs = design.jobs()
+  rng.shuffle(edit jobs)
+  drawn.Design { ..design, makes: jobs[rng.below(6)..] }
+}
+
+test "every command warns of the pieces whose stripes differ, as the model says" (seed: Int)
+    with scenarios {
+  design = draw_unlike_weavers(seed)
+  jobs = design.jobs()
+  expected = Expected(design, jobs)
+  with_design(design, () => {
+    warps = wind_sheets(expected)
+    for command in ["fit", "preview", "order", "booklet --out out.html"] {
+      expect not run_drawn(command, expected, warps).contains("stripes")
+    }
+
+    expect expected.check_booklet(read_booklet.read(saved_booklet())) == warps
+    drawn.Job { piece, weaver, .. } = jobs[0]
+    _ = wind_sheets(
+      Expected(design, jobs.filter(job => job.piece == piece)),
+      "--piece {piece.name}",
+    )
+    _ = wind_sheets(
+      Expected(design, jobs.filter(job => job.weaver == weaver)),
+      "--weaver {weaver.name}",
+    )
+  })
+}
+
+// The test above would still pass if they never did.
+test "those designs get from no such warning to one for each piece" with scenarios {
+  with_belt("", () => {
+    var counts = Set<Int>()
+    for seed in 0..40 {
+      scenarios.write_file("d.warp", draw_unlike_weavers(seed).file())
+      _ = counts.add(run_command("fit d.warp").stderr.count("Compare"))
+    }
+
+    expect counts == Set.of([0, 1, 2, 3])
   })
 }
 

@@ -194,8 +194,40 @@ pub fn Expected.messages(self, warps: [List<Int>]) -> Text {
     text.add("warp: {job.label()} {words} If that's meant, write `warp asymmetric`.\n")
   }
 
-  for line in @refusals { text.add("warp: {line}\n") }
+  for line in @stripe_warnings(warps) + @refusals { text.add("warp: {line}\n") }
   text
+}
+
+fn stripes_in(warp: [Int]) -> Int {
+  var stripes = 1
+  for at in 1..warp.size {
+    if warp[at] != warp[at - 1] { stripes += 1 }
+  }
+
+  stripes
+}
+
+// From each piece's first warp, looks through the later ones for more stripes and for fewer.
+fn Expected.stripe_warnings(self, warps: [List<Int>]) -> List<Text> {
+  counts = warps.map(warp => stripes_in(warp))
+  var lines = List<Text>()
+  for first, Made { job, .. } in @made {
+    if @made[..first].any(earlier => earlier.job.piece == job.piece) { continue }
+    var most = first, fewest = first
+    for at in first..@made.size {
+      if @made[at].job.piece != job.piece { continue }
+      if counts[at] > counts[most] { most = at }
+      if counts[at] < counts[fewest] { fewest = at }
+    }
+
+    if F64(counts[most]) < 1.5 * F64(counts[fewest]) { continue }
+    lines.push(
+      "{@made[most].job.label()} has {counts[most]} stripes, but {@made[fewest].job.label()} has "
+        + "{counts[fewest]}. Compare their previews before you wind."
+    )
+  }
+
+  lines
 }
 
 fn Expected.final_count(self, warp: [Int], round: Int) -> Text {

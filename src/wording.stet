@@ -5,6 +5,7 @@ import ./design { Cm, Job, Weaver, Yarn }
 import ./fitting { Refusal, Warp }
 import ./order { Line }
 import ./plan { Mismatch, Plan }
+import ./stripes { Contrast }
 import ./winding
 
 pub data Table { headings: List<Text>, alignments: List<Align>, rows: List<Row> }
@@ -83,12 +84,21 @@ pub fn instructions(warp: Warp, plan: Plan) -> List<Text> {
   lines
 }
 
-// Returns a line for each warp that's lopsided by mistake.
+// Returns a line for each warp that's lopsided by mistake, and then for each piece whose warps
+// don't match.
 pub fn warnings(plan: Plan) -> List<Text> {
-  plan.warps.filter_map(warp => {
+  lopsided = plan.warps.filter_map(warp => {
     words = try lopsidedness(warp, plan)
     "{warp.job.label()} {words} If that's meant, write `warp asymmetric`."
   })
+
+  lopsided + stripes.contrasts(plan.warps).map(contrast => contrast_warning(contrast))
+}
+
+fn contrast_warning(contrast: Contrast) -> Text {
+  Contrast { most, fewest } = contrast
+  "{most.label} has {most.stripes.with_commas()} stripes, but {fewest.label} has "
+    + "{fewest.stripes.with_commas()}. Compare their previews before you wind."
 }
 
 fn lopsidedness(warp: Warp, plan: Plan) -> Text? {

@@ -164,6 +164,14 @@ for command in fit sheets order preview 'booklet --out lopsided.html'; do
   grep -qF 'thread 50000 is red from the left and blue from the right' err
 done
 
+# Every command counts the stripes of a full loom, where each thread is one.
+with_warp 'warp asymmetric { repeat 1..50000 { 1 red  1 blue } }'
+echo 'weaver Hand { density 50 threads/cm  loom 1000 cm  waste 0 cm }  make 1 sail by Hand' >> changed.warp
+for command in fit sheets order preview 'booklet --out unlike.html'; do
+  "$PROGRAM" $command changed.warp > out 2> err
+  grep -qF 'sail by Mill has 100,000 stripes, but sail by Hand has 50,000.' err
+done
+
 # A total that's too large to count is refused, and doesn't wrap around.
 for number in $(seq 60); do
   echo "piece sail$number { width 1000 cm  length 100000 cm  takeup 100% }"
