@@ -27,6 +27,12 @@ A warp that doesn't read the same from both edges is still written, but its shee
 
     warp: belt by Juana does NOT read the same from both edges: thread 9 is b from the left and a from the right. If that's meant, write `warp asymmetric`.
 
+One piece can come out very differently for two weavers. A warp's stripes are its unbroken runs of one yarn, of every color. If a piece's warp with the most has at least one and a half times as many as its warp with the fewest, every command warns of that next, on standard error alone:
+
+    warp: scarf by Juana has 33 stripes, but scarf by Ixchel has 17. Compare their previews before you wind.
+
+A piece gets one such warning at most, in the order of the pieces' first warps, and a tie goes to the earlier job. Only the number of stripes is compared, so warps with the same number can still look unalike. And only the warps that the command covers are compared, which leaves out refused jobs, and those that `--piece` or `--weaver` doesn't choose.
+
 The exit code is 1 if a width was refused, 2 for a mistake in the file or the command, and 3 if the output couldn't be written. Warnings and refusals are reported even then. (Only `booklet --out /dev/stdout` ends on a closed pipe with 141, after its warnings and without its refusals.)
 
 ## Writing a design
@@ -73,7 +79,7 @@ Declare a name before you use it, and put it in quotes if it has spaces. Capital
 | `mirror { … } around 1 crudo` | The same, with a center that's wound once. It's just the next band, which can be a stripe, a mirror, a band with no range whose threads read the same both ways, such as `fixed { 1 añil  2 crudo  1 añil }`, or a repeat of any of those. Any band after that is outside the mirror. |
 | `fixed { … }` | Bands that must never change. A range inside them is an error. |
 
-If a warp is meant to be lopsided, write `warp asymmetric { … }`. It has the same threads, and gets no warning.
+If a warp is meant to be lopsided, write `warp asymmetric { … }`. It has the same threads, and isn't called lopsided. The warning about stripes still applies.
 
 ## Using the yarn on the shelf
 A yarn's `have` is whole grams, from 0 to 100,000, and is 0 if it's left out. The order uses that first, and buys the fewest cones that make up the rest:
@@ -123,7 +129,10 @@ Fixed bands and mirrors:
 - A band with no ranges has the same threads at every width.
 - A `mirror` reads the same from both edges, whatever center is accepted. So does a warp that's all in one `mirror`.
 - The check on a `fixed` band passes every band with no range. The check on a center passes every kind that the table of bands lists, though one with no range may be refused above 100,000 threads. That reading the file refuses none of those for another reason is only tested.
-- A warp is picked out for a warning exactly when it doesn't read the same from both edges and the design isn't `asymmetric`. The first thread that differs is found, with its color from each edge.
+- A warp is picked out as lopsided exactly when it doesn't read the same from both edges and the design isn't `asymmetric`. The first thread that differs is found, with its color from each edge.
+
+Warps that don't match:
+- Given the stripe counts of a piece's warps, two are picked out exactly when one count is at least one and a half times another. They're the first with the most and the first with the fewest. Counting the stripes, and gathering each piece's warps in order, are only tested.
 
 Winding:
 - A warp works in a weaver's rounds exactly when every unbroken run of one yarn is a whole number of them, however its bands were written. With a round of 1, every warp does.
@@ -150,6 +159,6 @@ The rest is only tested. Most of those tests write small random designs as files
 - The colors of the terminal's previews.
 - That the most even layout is taken, by the rule above.
 
-Examples test the messages for mistakes in a file, that every kind of apostrophe matches every other, and that a booklet never replaces its design or a file that can't be read. Files with random bytes, named directly and through links, test that it replaces only an empty file or a booklet. A simulation with crashes and a failing disk tests that it's saved whole or not at all. test/run.sh runs the built program, sends booklets to real streams and pipes, and recounts a sheet and a booklet of 100,000 threads. It tries a fixed center, a lopsided warp, a full shelf and rounds of 8 at that size too, and gives a shawl on a loom of 3,000 threads a second in each round.
+Examples test the messages for mistakes in a file, that every kind of apostrophe matches every other, and that a booklet never replaces its design or a file that can't be read. Files with random bytes, named directly and through links, test that it replaces only an empty file or a booklet. A simulation with crashes and a failing disk tests that it's saved whole or not at all. test/run.sh runs the built program, sends booklets to real streams and pipes, and recounts a sheet and a booklet of 100,000 threads. It tries a fixed center, a lopsided warp, a warning about stripes, a full shelf and rounds of 8 at that size too, and gives a shawl on a loom of 3,000 threads a second in each round.
 
 The booklet's page layout hasn't been tried in a browser. The tests read its HTML, and not its style sheet.
