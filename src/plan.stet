@@ -62,7 +62,13 @@ fn matches(name: Str, wanted: Text?) -> Bool {
   tokens.name_key(typed) == tokens.name_key(name)
 }
 
-fn without_shelf(yarns: [Yarn]) -> List<Yarn> { yarns.map(yarn => Yarn { ..yarn, shelf_grams: 0 }) }
+fn without_shelf(yarns: [Yarn]) -> List<Yarn> {
+  claim result.size == yarns.size and every color, bare in result {
+    bare.shelf_grams == 0 and Yarn { ..bare, shelf_grams: yarns[color].shelf_grams } == yarns[color]
+  }
+
+  yarns.map(yarn => Yarn { ..yarn, shelf_grams: 0 })
+}
 
 // What these jobs would take if each filled its loom.
 spec fn most_cm(jobs: [Job]) -> Int {
