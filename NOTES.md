@@ -1,7 +1,7 @@
 # Notes
 
 ## Open questions about the spec
-None.
+- Should a booklet be refused if the shell has sent its stream to another design, as in `--out /dev/stdout >> b.warp`? No design file may change, but the standard streams are written without a look. I take that as the shell's doing, like `fit a.warp >> b.warp`, so it's written. So is `--out link >> b.warp`, where the link leads to b.warp.
 
 ## Rules that must always hold
 1. The stripes on my sheet add up exactly to the warp's thread count, and each checkpoint tells me how many threads I have really wound.
