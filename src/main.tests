@@ -9,8 +9,9 @@ import ./read_screen
 import ./recount { Expected, Page }
 import ./samples { belt_text, design_text }
 
-fn with_tool(scene: fn()) {
-  scenarios.run(main, autostart: false, files: [("belt.warp", design_text)], scene)
+// Runs the scene on a machine whose only file, d.warp, holds this text.
+fn with_file(text: Str, scene: fn()) {
+  scenarios.run(main, autostart: false, files: [("d.warp", text)], scene)
 }
 
 const refusal =
@@ -18,7 +19,7 @@ const refusal =
     + "The nearest workable widths are 3.8 cm (19 threads) and 4.2 cm (21 threads).\n"
 
 test "fit lists each weaver's thread count" with scenarios {
-  with_tool(() => {
+  with_file(design_text, () => {
     expected = """
       Little belt
 
@@ -27,23 +28,23 @@ test "fit lists each weaver's thread count" with scenarios {
       belt   Rosa       1       25  2.94 cm       3 cm
 
       """
-    expect run_command("fit belt.warp --piece belt") == CommandResult { stdout: expected }
+    expect run_command("fit d.warp --piece belt") == CommandResult { stdout: expected }
   })
 }
 
 test "a refused width exits with 1, and the others are still fitted" with scenarios {
-  with_tool(() => {
-    outcome = run_command("fit belt.warp --weaver ana")
+  with_file(design_text, () => {
+    outcome = run_command("fit d.warp --weaver ana")
     expect outcome.exit_code == 1 and outcome.stderr == refusal
     expect outcome.stdout.contains("belt   Ana") and not outcome.stdout.contains("strap")
-    expect run_command("fit belt.warp --weaver ana --piece strap")
+    expect run_command("fit d.warp --weaver ana --piece strap")
       == CommandResult { exit_code: 1, stderr: refusal }
   })
 }
 
 test "a refusal is shown even if the sheets aren't read to the end" with scenarios {
-  with_tool(() => {
-    tool = scenarios.start_command("sheets belt.warp --weaver Ana")
+  with_file(design_text, () => {
+    tool = scenarios.start_command("sheets d.warp --weaver Ana")
     tool.close_output()
     exit_code = tool.wait_for_exit(10s)
     expect tool.stderr().starts_with("{refusal}warp: standard output: ")
@@ -52,21 +53,19 @@ test "a refusal is shown even if the sheets aren't read to the end" with scenari
 }
 
 test "an offered width can be typed back, even if it rounds to 0 cm" with scenarios {
-  with_tool(() => {
-    fine = design_text.replace("density 5 ", "density 6000 ").replace("loom 20", "loom 10")
-    command = "fit belt.warp --weaver Ana --piece strap"
-    scenarios.write_file("belt.warp", fine)
+  fine = design_text.replace("density 5 ", "density 6000 ").replace("loom 20", "loom 10")
+  with_file(fine, () => {
+    command = "fit d.warp --weaver Ana --piece strap"
     expect run_command(command).stderr.ends_with("workable width is 0 cm (27 threads).\n")
-    scenarios.write_file("belt.warp", fine.replace("width 4 cm", "width 0 cm"))
+    scenarios.write_file("d.warp", fine.replace("width 4 cm", "width 0 cm"))
     retry = run_command(command)
     expect retry.exit_code == 0 and retry.stdout.ends_with("11   0 cm       0 cm\n")
   })
 }
 
 test "a width of 0 cm is refused like any other that's too narrow" with scenarios {
-  with_tool(() => {
-    scenarios.write_file("belt.warp", design_text.replace("width 3 cm", "width 0 cm"))
-    expect run_command("fit belt.warp --weaver Ana --piece belt") == CommandResult {
+  with_file(design_text.replace("width 3 cm", "width 0 cm"), () => {
+    expect run_command("fit d.warp --weaver Ana --piece belt") == CommandResult {
       exit_code: 1,
       stderr: "warp: belt by Ana can't be 0 cm wide: the bands don't shrink that far. "
         + "The nearest workable width is 2.2 cm (11 threads).\n",
@@ -79,31 +78,31 @@ fn rejected(message: Str) -> CommandResult {
 }
 
 test "bad input exits with 2" with scenarios {
-  with_tool(() => {
+  with_file(design_text, () => {
     scenarios.write_file("bad.warp", design_text.replace("3 rojo", "3 roja"))
     expect run_command("fit bad.warp")
       == rejected("bad.warp:8:27: no yarn named roja is declared above")
     expect run_command("fit lost.warp") == rejected("lost.warp: no such file or folder")
-    expect run_command("fit belt.warp --weaver Eva")
-      == rejected("belt.warp: nothing to be made matches that --piece or --weaver")
+    expect run_command("fit d.warp --weaver Eva")
+      == rejected("d.warp: nothing to be made matches that --piece or --weaver")
     expect run_command("fit").exit_code == 2
   })
 }
 
 test "an option that's given twice is refused, so that neither value is dropped" with scenarios {
   (option, command) = each(
-    ("--piece", "order belt.warp --piece strap --piece belt"),
-    ("--piece", "--piece strap order belt.warp --piece belt"),
-    ("--weaver", "sheets belt.warp --weaver Ana --weaver Rosa"),
-    ("--out", "booklet belt.warp --out a.html --out b.html"),
+    ("--piece", "order d.warp --piece strap --piece belt"),
+    ("--piece", "--piece strap order d.warp --piece belt"),
+    ("--weaver", "sheets d.warp --weaver Ana --weaver Rosa"),
+    ("--out", "booklet d.warp --out a.html --out b.html"),
   )
-  with_tool(() => {
+  with_file(design_text, () => {
     expect run_command(command) == rejected("{option} was given twice (see --help)")
   })
 }
 
 test "sheets prints each step and checkpoint" with scenarios {
-  with_tool(() => {
+  with_file(design_text, () => {
     expected = """
       Little belt: belt by Ana
       ========================
@@ -124,18 +123,13 @@ test "sheets prints each step and checkpoint" with scenarios {
       Final count: 7 rojo + 8 añil = 15 threads.
 
       """
-    expect run_command("sheets belt.warp --piece belt --weaver Ana")
+    expect run_command("sheets d.warp --piece belt --weaver Ana")
       == CommandResult { stdout: expected }
   })
 }
 
 test "order totals each color, and names the warp that it leaves out" with scenarios {
-  with_tool(() => {
-    scenarios.write_file(
-      "belt.warp",
-      design_text + "make 3 belt by Ana make 1 belt by Rosa make 2 strap by Ana",
-    )
-
+  with_file(design_text + "make 3 belt by Ana make 1 belt by Rosa make 2 strap by Ana", () => {
     // Ana winds 3 × (7 rojo + 8 añil) at 200 cm, and Rosa 7 rojo + 18 añil at 165 cm.
     expected = """
       Little belt: yarn order
@@ -149,17 +143,17 @@ test "order totals each color, and names the warp that it leaves out" with scena
       NOT INCLUDED, as the width was refused: 2 × strap by Ana.
 
       """
-    expect run_command("order belt.warp")
+    expect run_command("order d.warp")
       == CommandResult { exit_code: 1, stdout: expected, stderr: refusal }
   })
 }
 
 test "preview draws the warp in its yarns' colors" with scenarios {
-  with_tool(() => {
+  with_file(design_text, () => {
     red = "\u{1b}[38;2;204;0;0;48;2;204;0;0m▌"
     blue = "\u{1b}[38;2;0;0;128;48;2;0;0;128m▌"
     row = "{red.repeat(3)}{blue.repeat(4)}{red}{blue.repeat(4)}{red.repeat(3)}\u{1b}[0m\n"
-    expect run_command("preview belt.warp --piece belt --weaver Ana --columns 15")
+    expect run_command("preview d.warp --piece belt --weaver Ana --columns 15")
       == CommandResult { stdout: "belt by Ana: 15 threads, 3 cm\n{row.repeat(5)}" }
   })
 }
@@ -169,8 +163,8 @@ fn saved_booklet() -> Text {
 }
 
 test "a booklet has the previews, the sheets, the order and the refusals" with scenarios {
-  with_tool(() => {
-    expect run_command("booklet belt.warp --weaver Ana --out out.html")
+  with_file(design_text, () => {
+    expect run_command("booklet d.warp --weaver Ana --out out.html")
       == CommandResult { exit_code: 1, stderr: refusal }
     page = saved_booklet()
     expect page.contains("<rect x='3' width='4' height='1' fill='#000080'/>")
@@ -183,8 +177,8 @@ test "a booklet has the previews, the sheets, the order and the refusals" with s
 
 // A browser prints a table's `thead` again on each page.
 test "each printed page of a sheet says whose it is" with scenarios {
-  with_tool(() => {
-    expect run_command("booklet belt.warp --piece belt --weaver Rosa --out out.html")
+  with_file(design_text, () => {
+    expect run_command("booklet d.warp --piece belt --weaver Rosa --out out.html")
       == CommandResult {}
     steps = saved_booklet().cut_text(`class="steps"`).1 else panic("there's a sheet")
     expect steps.cut_text("</thead>").0.contains("Little belt: belt by Rosa")
@@ -192,23 +186,19 @@ test "each printed page of a sheet says whose it is" with scenarios {
 }
 
 test "a name can't put markup in the booklet" with scenarios {
-  with_tool(() => {
-    scenarios.write_file(
-      "belt.warp",
-      design_text.replace(each("rojo", "Ana", `"Little belt"`), `"<script>"`),
-    )
-    expect run_command("booklet belt.warp --piece belt --out out.html") == CommandResult {}
+  with_file(design_text.replace(each("rojo", "Ana", `"Little belt"`), `"<script>"`), () => {
+    expect run_command("booklet d.warp --piece belt --out out.html") == CommandResult {}
     expect saved_booklet().contains("&lt;script&gt;") and not saved_booklet().contains("<script>")
   })
 }
 
 test "a booklet never replaces its design, and one that can't be saved exits with 3"
     with scenarios {
-  with_tool(() => {
-    expect run_command("booklet belt.warp --out ./belt.warp")
+  with_file(design_text, () => {
+    expect run_command("booklet d.warp --out ./d.warp")
       == rejected("--out would overwrite the design")
-    expect scenarios.read_file("belt.warp") == design_text
-    expect run_command("booklet belt.warp --out lost/out.html").exit_code == 3
+    expect scenarios.read_file("d.warp") == design_text
+    expect run_command("booklet d.warp --out lost/out.html").exit_code == 3
   })
 }
 
@@ -216,10 +206,10 @@ const not_a_booklet = "--out would overwrite a file that isn't a booklet"
 
 test "a booklet doesn't replace another design" with scenarios {
   other = design_text.replace("Little belt", "Other")
-  with_tool(() => {
+  with_file(design_text, () => {
     scenarios.write_file("other.warp", other)
     before = run_command("fit other.warp")
-    expect run_command("booklet belt.warp --out other.warp") == rejected(not_a_booklet)
+    expect run_command("booklet d.warp --out other.warp") == rejected(not_a_booklet)
     expect scenarios.read_file("other.warp") == other and run_command("fit other.warp") == before
   })
 }
@@ -244,20 +234,20 @@ fn name_target(naming: Naming) -> Path {
 
 // Only an empty file or a booklet is replaced, and no other file changes at all.
 fn check_replacing(contents: [u8], naming: Naming) {
-  with_tool(() => {
+  with_file(design_text, () => {
     scenarios.write_file("target", contents)
     out = name_target(naming)
-    outcome = run_command("booklet belt.warp --piece belt --out {out}")
+    outcome = run_command("booklet d.warp --piece belt --out {out}")
     after = scenarios.main_host().run_function(() => io.read(out))
     if contents.is_empty() or contents.starts_with("<!doctype html>") {
       expect outcome == CommandResult {}
-      expect run_command("booklet belt.warp --piece belt --out out.html") == CommandResult {}
+      expect run_command("booklet d.warp --piece belt --out out.html") == CommandResult {}
       expect after == saved_booklet().bytes
     } else {
       expect outcome == rejected(not_a_booklet) and after == contents
     }
 
-    expect scenarios.read_file("belt.warp") == design_text
+    expect scenarios.read_file("d.warp") == design_text
   })
 }
 
@@ -287,20 +277,20 @@ test "an empty file is replaced" with scenarios { check_replacing([], each(Namin
 
 test "a file that can't be read is left alone, and exits with 3" with scenarios {
   contents: Text = each(design_text, "<!doctype html>", "")
-  with_tool(() => {
+  with_file(design_text, () => {
     scenarios.write_file("out.html", contents)
     scenarios.main_host().run_function(() => file_details.chmod("out.html", 0o200))
-    expect run_command("booklet belt.warp --weaver Ana --out out.html")
+    expect run_command("booklet d.warp --weaver Ana --out out.html")
       == CommandResult { exit_code: 3, stderr: "{refusal}warp: out.html: access is denied\n" }
     expect saved_booklet() == contents
   })
 }
 
 test "whatever fails, a file that isn't a booklet stays as it is" with scenarios {
-  with_tool(() => {
+  with_file(design_text, () => {
     scenarios.write_file("other.warp", design_text)
     simulate(() => {
-      _ = run_command("booklet belt.warp --piece belt --out other.warp")
+      _ = run_command("booklet d.warp --piece belt --out other.warp")
     })
 
     expect scenarios.read_file("other.warp") == design_text
@@ -308,20 +298,16 @@ test "whatever fails, a file that isn't a booklet stays as it is" with scenarios
 }
 
 test "whatever fails, the booklet is the old one or the new one" with scenarios {
-  with_tool(() => {
-    expect run_command("booklet belt.warp --piece belt --weaver Ana --out out.html")
+  with_file(design_text, () => {
+    expect run_command("booklet d.warp --piece belt --weaver Ana --out out.html")
       == CommandResult {}
-    scenarios.check_all_or_nothing("booklet belt.warp --piece belt --out out.html")
+    scenarios.check_all_or_nothing("booklet d.warp --piece belt --out out.html")
   })
 }
 
 test "two runs that write one booklet don't mix their pages" with scenarios {
-  command = "booklet belt.warp --piece belt --out out.html --weaver"
-  with_tool(() => scenarios.check_concurrent("{command} Ana", "{command} Rosa"))
-}
-
-fn with_belt(text: Str, scene: fn()) {
-  scenarios.run(main, autostart: false, files: [("d.warp", text)], scene)
+  command = "booklet d.warp --piece belt --out out.html --weaver"
+  with_file(design_text, () => scenarios.check_concurrent("{command} Ana", "{command} Rosa"))
 }
 
 const uneven_sheet = """
@@ -342,7 +328,7 @@ const uneven_sheet = """
   """
 
 test "a warp whose like ranges come out unlike is said to be lopsided" with scenarios {
-  with_belt(belt_text("2", `warp { 2..10 a  3 b  2..10 a }`), () => {
+  with_file(belt_text("2", `warp { 2..10 a  3 b  2..10 a }`), () => {
     expect run_command("sheets d.warp") == CommandResult {
       stdout: uneven_sheet,
       stderr: "warp: belt by Juana does NOT read the same from both edges: thread 9 is b from the "
@@ -352,7 +338,7 @@ test "a warp whose like ranges come out unlike is said to be lopsided" with scen
 }
 
 test "bands after a mirror's center get a warning, and the same order" with scenarios {
-  with_belt(belt_text("2", `warp { mirror { 2..10 q'an } around 1 b  2 a  1 b }`), () => {
+  with_file(belt_text("2", `warp { mirror { 2..10 q'an } around 1 b  2 a  1 b }`), () => {
     expected = """
       Test: yarn order
 
@@ -374,7 +360,7 @@ test "bands after a mirror's center get a warning, and the same order" with scen
 }
 
 test "a warp that's meant to be lopsided gets no warning" with scenarios {
-  with_belt(belt_text("2", `warp asymmetric { 2..10 a  3 b  2..10 a }`), () => {
+  with_file(belt_text("2", `warp asymmetric { 2..10 a  3 b  2..10 a }`), () => {
     lines = uneven_sheet.lines().filter(line => not line.starts_with("It does NOT"))
     expect run_command("sheets d.warp") == CommandResult { stdout: "{lines.join("\n")}\n" }
   })
@@ -382,7 +368,7 @@ test "a warp that's meant to be lopsided gets no warning" with scenarios {
 
 // Saving into a closed pipe ends the program on the spot.
 test "a warning is shown even if the booklet goes into a closed pipe" with scenarios {
-  with_belt(belt_text("2", `warp { 19 a  1 b }`), () => {
+  with_file(belt_text("2", `warp { 19 a  1 b }`), () => {
     tool = scenarios.start_command("booklet d.warp --out /dev/stdout")
     tool.close_output()
     expect tool.wait_for_exit(10s) == 141
@@ -391,7 +377,7 @@ test "a warning is shown even if the booklet goes into a closed pipe" with scena
 }
 
 test "a fixed band can hold a long repeat" with scenarios {
-  with_belt(belt_text("4", `warp { mirror { fixed { repeat 5 { 2 a  2 b } } } }`), () => {
+  with_file(belt_text("4", `warp { mirror { fixed { repeat 5 { 2 a  2 b } } } }`), () => {
     expected = """
       Test
 
@@ -405,7 +391,7 @@ test "a fixed band can hold a long repeat" with scenarios {
 
 test "a fixed center that reads the same both ways is wound" with scenarios {
   warp = `warp { mirror { 2..10 q'an } around fixed { repeat 2 { 1 b  2 a }  1 b } }`
-  with_belt(belt_text("2.1", warp), () => {
+  with_file(belt_text("2.1", warp), () => {
     expected = """
       Test: belt by Juana
       ===================
@@ -431,7 +417,7 @@ test "a fixed center that reads the same both ways is wound" with scenarios {
 }
 
 test "a fixed center that's lopsided is refused, with advice" with scenarios {
-  with_belt(belt_text("2", `warp { mirror { 2..10 q'an } around fixed { 1 b  2 a  2 b } }`), () => {
+  with_file(belt_text("2", `warp { mirror { 2..10 q'an } around fixed { 1 b  2 a  2 b } }`), () => {
     expect run_command("sheets d.warp") == rejected(
       "d.warp:7:37: a center has to read the same both ways, "
         + "so make it a stripe, a mirror, a `fixed` band that does, or a repeat of one"
@@ -441,7 +427,7 @@ test "a fixed center that's lopsided is refused, with advice" with scenarios {
 
 test "a name is found with another apostrophe, and printed as it was declared" with scenarios {
   text = belt_text("2", `warp { mirror { 4 q’an  2..10 a } around 2 Qʼan }`)
-  with_belt(text.replace("Juana", "B'eleje'"), () => {
+  with_file(text.replace("Juana", "B'eleje'"), () => {
     expected = """
       Test: yarn order
 
@@ -459,7 +445,7 @@ test "a name is found with another apostrophe, and printed as it was declared" w
 
 test "a name with another apostrophe is a duplicate" with scenarios {
   second = `yarn q’an { color #ffff00 runs 10000 m/kg cone 100 g }`
-  with_belt(belt_text("2", `warp { 20 a }`).replace("weaver", "{second}\nweaver"), () => {
+  with_file(belt_text("2", `warp { 20 a }`).replace("weaver", "{second}\nweaver"), () => {
     expect run_command("order d.warp") == rejected("d.warp:5:6: there's already a yarn named q’an")
   })
 }
@@ -482,7 +468,7 @@ test "wherever a name is used, its kind of apostrophe changes nothing" with scen
   declared = pattern.replace("*", each(apostrophes))
   used = pattern.replace("*", each(apostrophes))
   typed = "\"{used.trim_chars(`"`)}\""
-  with_belt(one_name_text(declared, declared), () => {
+  with_file(one_name_text(declared, declared), () => {
     plain = run_command("sheets d.warp")
     name = declared.trim_chars(`"`)
     expect plain.stdout.starts_with("Test: {name} by {name}\n")
@@ -497,7 +483,7 @@ test "no name can be declared again with any kind of apostrophe" with scenarios 
   pattern = each(name_patterns)
   first = pattern.replace("*", each(apostrophes))
   second = pattern.replace("*", each(apostrophes))
-  with_belt("", () => {
+  with_file("", () => {
     for kind in ["yarn", "weaver", "piece"] {
       scenarios.write_file("d.warp", "{one_name_text(first, first)}{kind} {second}")
       outcome = run_command("fit d.warp")
@@ -508,7 +494,7 @@ test "no name can be declared again with any kind of apostrophe" with scenarios 
 
 test "a name without its apostrophe is another name" with scenarios {
   declared = "q{each(apostrophes)}an"
-  with_belt(one_name_text(declared, declared), () => {
+  with_file(one_name_text(declared, declared), () => {
     expect run_command("fit d.warp {each("--piece", "--weaver")} qan")
       == rejected("d.warp: nothing to be made matches that --piece or --weaver")
     scenarios.write_file("d.warp", one_name_text(declared, "qan"))
@@ -524,7 +510,7 @@ test "each weaver is fitted in her own rounds, and the order pools their threads
   text = belt_text("3.1", `warp { mirror { 4 b  2..14 a } around 2..10 q‘an }`, "round 2 threads")
     + weaver_line("Ixchel", "round 4 threads")
     + weaver_line("Catarina")
-  with_belt(text, () => {
+  with_file(text, () => {
     table = """
       Test
 
@@ -554,7 +540,7 @@ test "each weaver is fitted in her own rounds, and the order pools their threads
 test "an odd center isn't padded, and is refused just for the weaver who winds in pairs"
     with scenarios {
   text = belt_text("2.1", `warp { mirror { 2..12 a } around 3 b }`, "round 2 threads")
-  with_belt(text + weaver_line("Catarina"), () => {
+  with_file(text + weaver_line("Catarina"), () => {
     expected = """
       Test: yarn order
 
@@ -578,7 +564,7 @@ test "an odd center isn't padded, and is refused just for the weaver who winds i
 
 test "a refusal offers the nearest widths that work in her rounds" with scenarios {
   text = belt_text("2", `warp { mirror { 2..12 a } around 2 b }`, "round 2 threads")
-  with_belt(text.replace("length", "tolerance 0.1 cm length"), () => {
+  with_file(text.replace("length", "tolerance 0.1 cm length"), () => {
     expect run_command("fit d.warp") == CommandResult {
       exit_code: 1,
       stderr: "warp: belt by Juana can't be 2 cm wide: "
@@ -590,7 +576,7 @@ test "a refusal offers the nearest widths that work in her rounds" with scenario
 
 test "a checkpoint that would split a round is a mistake, shown where it's written" with scenarios {
   warp = `warp { mirror { 2..12 a } around 2 b }`
-  with_belt(belt_text("2", warp, "checkpoint 50 threads round 4 threads"), () => {
+  with_file(belt_text("2", warp, "checkpoint 50 threads round 4 threads"), () => {
     expect run_command("fit d.warp") == rejected(
       "d.warp:5:72: a checkpoint has to be a whole number of rounds, and 50 isn't a multiple of 4 threads"
     )
@@ -599,7 +585,7 @@ test "a checkpoint that would split a round is a mistake, shown where it's writt
 
 test "a sheet counts its weaver's rounds" with scenarios {
   warp = `warp { mirror { fixed { 2 b }  3..9 a } around 1..5 q'an }`
-  with_belt(belt_text("2.1", warp, "checkpoint 3 rounds round 2 threads"), () => {
+  with_file(belt_text("2.1", warp, "checkpoint 3 rounds round 2 threads"), () => {
     expected = """
       Test: belt by Juana
       ===================
@@ -630,7 +616,7 @@ test "a sheet counts its weaver's rounds" with scenarios {
 test "runs that cross the edges of a repeat, a fixed band and a mirror are wound whole"
     with scenarios {
   warp = `warp { mirror { 1 a  repeat 1..5 { 1 a  2 b  1 a }  fixed { 1 a  3 q'an } } }`
-  with_belt(belt_text("2.5", warp, "round 2 threads checkpoint 20 threads"), () => {
+  with_file(belt_text("2.5", warp, "round 2 threads checkpoint 20 threads"), () => {
     expected = """
       Test: belt by Juana
       ===================
@@ -663,7 +649,7 @@ test "runs that cross the edges of a repeat, a fixed band and a mirror are wound
 
 test "a lopsided warp's warning names the first round that differs" with scenarios {
   warp = `warp { 6 a  2..4 b  10..50 a }`
-  with_belt(belt_text("4.9", warp, "round 3 threads"), () => {
+  with_file(belt_text("4.9", warp, "round 3 threads"), () => {
     expected = """
       Test: belt by Juana
       ===================
@@ -727,7 +713,7 @@ test "the order uses what we have first, and doesn't write it back" with scenari
     a     2,100 m   210 g  120 g  1 × 100 g       10 g
     b       700 m    70 g    0 g  1 × 100 g       30 g
     """
-  with_belt(text, () => {
+  with_file(text, () => {
     expect run_command("order d.warp") == printed_order(table)
     expect scenarios.read_file("d.warp") == text
   })
@@ -740,7 +726,7 @@ test "just enough on the shelf buys none, and a gram less buys a cone" with scen
     a     2,100 m   210 g  210 g       none        0 g
     b       700 m    70 g   69 g  1 × 100 g       99 g
     """
-  with_belt(text, () => { expect run_command("order d.warp") == printed_order(table) })
+  with_file(text, () => { expect run_command("order d.warp") == printed_order(table) })
 }
 
 test "more than a cone can be left over, and a yarn that isn't used has no row" with scenarios {
@@ -750,7 +736,7 @@ test "more than a cone can be left over, and a yarn that isn't used has no row" 
     a     2,100 m   210 g  100,000 g  none   99,790 g
     b       700 m    70 g    1,500 g  none    1,430 g
     """
-  with_belt(text, () => { expect run_command("order d.warp") == printed_order(table) })
+  with_file(text, () => { expect run_command("order d.warp") == printed_order(table) })
 }
 
 test "the Have column is left out if every row would say 0 g" with scenarios {
@@ -760,7 +746,7 @@ test "the Have column is left out if every row would say 0 g" with scenarios {
     a     2,100 m   210 g  3 × 100 g       90 g
     b       700 m    70 g  1 × 100 g       30 g
     """
-  with_belt(text, () => { expect run_command("order d.warp") == printed_order(table) })
+  with_file(text, () => { expect run_command("order d.warp") == printed_order(table) })
 }
 
 test "the weavers share one shelf, and an order for one of them counts none of it" with scenarios {
@@ -775,7 +761,7 @@ test "the weavers share one shelf, and an order for one of them counts none of i
     a      405 m    41 g  1 × 100 g       59 g
     b      135 m    14 g  1 × 100 g       86 g
     """
-  with_belt(text, () => {
+  with_file(text, () => {
     expect run_command("order d.warp")
       == printed_order(together, "5 × scarf by Juana, 1 × scarf by Ixchel")
     expect run_command("order d.warp --weaver Ixchel") == printed_part(alone, "1 × scarf by Ixchel")
@@ -795,7 +781,7 @@ const all_bought = """
   """
 
 test "an order for part of the work leaves the shelf alone, and says so" with scenarios {
-  with_belt(scarves_text(a: "have 250 g") + "make 5 scarf by Ixchel", () => {
+  with_file(scarves_text(a: "have 250 g") + "make 5 scarf by Ixchel", () => {
     expect run_command("order d.warp --weaver Juana") == printed_part(all_bought)
     expect run_command("booklet d.warp --weaver Juana --out out.html") == CommandResult {}
     Page { rows, below, .. } = read_booklet.read(saved_booklet()).order.page
@@ -806,7 +792,7 @@ test "an order for part of the work leaves the shelf alone, and says so" with sc
 
 test "a job that's left out makes an order partial, even if it would be refused" with scenarios {
   shawl = "piece shawl \{ width 65 cm length 200 cm takeup 10% }  make 1 shawl by Juana"
-  with_belt(scarves_text(b: "have 70 g") + shawl, () => {
+  with_file(scarves_text(b: "have 70 g") + shawl, () => {
     expect run_command("order d.warp --piece scarf") == printed_part(all_bought)
   })
 }
@@ -817,7 +803,7 @@ test "an option that leaves no job out still uses the shelf" with scenarios {
     a     4,125 m   413 g  250 g  2 × 100 g       37 g
     b     1,375 m   138 g    0 g  2 × 100 g       62 g
     """
-  with_belt(scarves_text(a: "have 250 g") + "make 5 scarf by Ixchel", () => {
+  with_file(scarves_text(a: "have 250 g") + "make 5 scarf by Ixchel", () => {
     expect run_command("order d.warp --piece scarf")
       == printed_order(table, "5 × scarf by Juana, 5 × scarf by Ixchel")
   })
@@ -829,7 +815,7 @@ test "a partial order doesn't speak of the shelf if we have none of its yarns" w
     a     2,025 m   203 g  3 × 100 g       97 g
     b       675 m    68 g  1 × 100 g       32 g
     """
-  with_belt(scarves_text(a: "have 0 g", unused: "have 500 g") + "make 5 scarf by Ixchel", () => {
+  with_file(scarves_text(a: "have 0 g", unused: "have 500 g") + "make 5 scarf by Ixchel", () => {
     expect run_command("order d.warp --weaver Ixchel")
       == printed_order(table, "5 × scarf by Ixchel")
   })
@@ -837,7 +823,7 @@ test "a partial order doesn't speak of the shelf if we have none of its yarns" w
 
 test "a mistake in what we have is shown where it's written" with scenarios {
   (text, line) = each((scarves_text(a: "have 12.5 g"), 2), (scarves_text(b: "have 100001 g"), 3))
-  with_belt(text, () => {
+  with_file(text, () => {
     expect run_command("order d.warp")
       == rejected("d.warp:{line}:56: expected whole grams such as 300 g, from 0 to 100000")
   })
@@ -870,7 +856,7 @@ test "two weavers' scarves that don't match get a warning, if the command covers
     """
   warning = "warp: scarf by Juana has 33 stripes, but scarf by Ixchel has 17. "
     + "Compare their previews before you wind.\n"
-  with_belt(unlike_scarves, () => {
+  with_file(unlike_scarves, () => {
     expect run_command("fit d.warp") == CommandResult { stdout: table, stderr: warning }
     expect run_command("fit d.warp --weaver {each("Juana", "Ixchel")}").stderr == ""
   })
@@ -895,7 +881,7 @@ test "half as many stripes again is enough, even if asymmetric, and a tie goes t
     belt   Catarina     1       20   2 cm       2 cm
 
     """
-  with_belt(three_belts("15", `warp asymmetric { repeat 2..3 { 2 a  3 a  5 b } }`), () => {
+  with_file(three_belts("15", `warp asymmetric { repeat 2..3 { 2 a  3 a  5 b } }`), () => {
     expect run_command("fit d.warp") == CommandResult {
       stdout: table,
       stderr: unlike("belt by Juana has 6", "belt by Ixchel has 4"),
@@ -904,18 +890,14 @@ test "half as many stripes again is enough, even if asymmetric, and a tie goes t
 }
 
 test "28 stripes to 20 is too little for a warning" with scenarios {
-  with_belt(three_belts("14", `warp asymmetric { repeat 1..20 { 1 a  1 b } }`), () => {
+  with_file(three_belts("14", `warp asymmetric { repeat 1..20 { 1 a  1 b } }`), () => {
     outcome = run_command("fit d.warp")
     expect outcome.stdout.contains(" 28 ") and outcome.stderr == ""
   })
 }
 
 // The rest take drawn designs from the text of a file to what's printed, and compare that with a
-// model. To see the file for a seed that fails, put `trace(design.file())` in `with_design`.
-
-fn with_design(design: drawn.Design, scene: fn()) {
-  scenarios.run(main, autostart: false, files: [("drawn.warp", design.file())], scene)
-}
+// model. To see the file for a seed that fails, put `trace(text)` in `with_file`.
 
 // Every command reports the same warnings and the same refusals.
 fn check_report(outcome: CommandResult, expected: Expected, warps: [List<Int>]) {
@@ -925,7 +907,7 @@ fn check_report(outcome: CommandResult, expected: Expected, warps: [List<Int>]) 
 
 // Returns the warps that the printed sheets wind.
 fn wind_sheets(expected: Expected, options: Str = "") -> List<List<Int>> {
-  outcome = run_command("sheets drawn.warp {options}")
+  outcome = run_command("sheets d.warp {options}")
   warps = expected.wind(read_screen.sheets(outcome.stdout))
   check_report(outcome, expected, warps)
   warps
@@ -933,7 +915,7 @@ fn wind_sheets(expected: Expected, options: Str = "") -> List<List<Int>> {
 
 // Returns what another command prints for those warps.
 fn run_drawn(command: Str, expected: Expected, warps: [List<Int>], options: Str = "") -> Text {
-  outcome = run_command("{command} drawn.warp {options}")
+  outcome = run_command("{command} d.warp {options}")
   check_report(outcome, expected, warps)
   outcome.stdout
 }
@@ -953,20 +935,20 @@ fn check_fit(design: drawn.Design) {
 
 test "a drawn design's widths are fitted or refused as the model says" (seed: Int) with scenarios {
   design = drawn.draw(seed)
-  with_design(design, () => check_fit(design))
+  with_file(design.file(), () => check_fit(design))
 }
 
 test "each width in a drawn design's refusals is accepted when it's typed back" (seed: Int)
     with scenarios {
   design = drawn.draw(seed)
-  with_design(design, () => {
+  with_file(design.file(), () => {
     for job in design.jobs() {
-      scenarios.write_file("drawn.warp", drawn.Design { ..design, makes: [job] }.file())
-      for offer in read_screen.offers(run_command("fit drawn.warp").stderr) {
+      scenarios.write_file("d.warp", drawn.Design { ..design, makes: [job] }.file())
+      for offer in read_screen.offers(run_command("fit d.warp").stderr) {
         piece = drawn.Piece { ..job.piece, width: offer.width, tolerance: 0 }
         retry = drawn.Design { ..design, pieces: [piece], makes: [drawn.Job { ..job, piece }] }
-        scenarios.write_file("drawn.warp", retry.file())
-        outcome = run_command("fit drawn.warp")
+        scenarios.write_file("d.warp", retry.file())
+        outcome = run_command("fit d.warp")
         expect outcome.exit_code == 0
         cells = read_screen.table(outcome.stdout.lines()[3..])[0].cells
         expect cells[4] == "{drawn.decimal(offer.width)} cm"
@@ -982,9 +964,9 @@ test "every command reports a drawn design's warnings and refusals when its outp
   design = drawn.draw(seed)
   expected = Expected(design, design.jobs())
   command = each("fit", "sheets", "preview", "order", "booklet --out lost/out.html")
-  with_design(design, () => {
+  with_file(design.file(), () => {
     messages = expected.messages(wind_sheets(expected))
-    tool = scenarios.start_command("{command} drawn.warp")
+    tool = scenarios.start_command("{command} d.warp")
     tool.close_output()
     exit_code = tool.wait_for_exit(10s)
     expect tool.stderr().starts_with(messages)
@@ -1002,7 +984,7 @@ fn check_sheets_and_order(expected: Expected, options: Str = "") {
 test "a drawn design's sheets wind its warps, and its order is for what they wind" (seed: Int)
     with scenarios {
   design = drawn.draw(seed)
-  with_design(design, () => check_sheets_and_order(Expected(design, design.jobs())))
+  with_file(design.file(), () => check_sheets_and_order(Expected(design, design.jobs())))
 }
 
 test "--piece and --weaver give the sheets and the order for just those warps" (seed: Int)
@@ -1012,7 +994,7 @@ test "--piece and --weaver give the sheets and the order for just those warps" (
   drawn.Job { piece, weaver, .. } = jobs[jobs.size - 1]
   by_piece = "--piece '{piece.name.upper_ascii()}'"
   by_weaver = "--weaver '{weaver.name.lower_ascii()}'"
-  with_design(design, () => {
+  with_file(design.file(), () => {
     check_sheets_and_order(Expected(design, jobs.filter(job => job.piece == piece)), by_piece)
     check_sheets_and_order(Expected(design, jobs.filter(job => job.weaver == weaver)), by_weaver)
     check_sheets_and_order(Expected(design, jobs.last_items(1)), "{by_piece} {by_weaver}")
@@ -1044,7 +1026,7 @@ test "however the work is divided among orders, they and the shelf are enough fo
     with scenarios {
   var design = drawn.draw(seed), rng = random.new(seed)
   expected = Expected(design, design.jobs())
-  with_design(copy design, () => {
+  with_file(design.file(), () => {
     used_cm = expected.used_cm(wind_sheets(expected))
 
     // A shelf with a share of what's needed is the one that it hurts most to count twice.
@@ -1052,9 +1034,9 @@ test "however the work is divided among orders, they and the shelf are enough fo
       yarn.have = min(rng.below(used_cm[color] * 10 / yarn.meters_per_kg + 2), 100_000)
     }
 
-    scenarios.write_file("drawn.warp", design.file())
+    scenarios.write_file("d.warp", design.file())
     orders = divide(design.jobs(), edit rng)
-      .map(options => read_screen.order(run_command("order drawn.warp {options}").stdout))
+      .map(options => read_screen.order(run_command("order d.warp {options}").stdout))
     for color, yarn in design.yarns {
       grams = (yarn.have else 0) + orders.sum(order => order.grams_to_buy(yarn.name))
       expect grams * yarn.meters_per_kg >= used_cm[color] * 10
@@ -1066,7 +1048,7 @@ test "a drawn design's booklet winds the same warps, and draws each thread in it
     with scenarios {
   design = drawn.draw(seed)
   expected = Expected(design, design.jobs())
-  with_design(design, () => {
+  with_file(design.file(), () => {
     warps = wind_sheets(expected)
     expect run_drawn("booklet", expected, warps, "--out out.html") == ""
     expect expected.check_booklet(read_booklet.read(saved_booklet())) == warps
@@ -1106,7 +1088,7 @@ test "every command warns of the pieces whose stripes differ, as the model says"
   design = draw_unlike_weavers(seed)
   jobs = design.jobs()
   expected = Expected(design, jobs)
-  with_design(design, () => {
+  with_file(design.file(), () => {
     warps = wind_sheets(expected)
     for command in ["fit", "preview", "order", "booklet --out out.html"] {
       expect not run_drawn(command, expected, warps).contains("stripes")
@@ -1127,7 +1109,7 @@ test "every command warns of the pieces whose stripes differ, as the model says"
 
 // The test above would still pass if they never did.
 test "those designs get from no such warning to one for each piece" with scenarios {
-  with_belt("", () => {
+  with_file("", () => {
     var counts = Set<Int>()
     for seed in 0..40 {
       scenarios.write_file("d.warp", draw_unlike_weavers(seed).file())
@@ -1140,12 +1122,12 @@ test "those designs get from no such warning to one for each piece" with scenari
 
 // Returns what each command gives for the design, with the yarn order cut out, and the booklet too.
 fn all_but_the_order(design: drawn.Design) -> (List<CommandResult>, Text) {
-  scenarios.write_file("drawn.warp", design.file())
+  scenarios.write_file("d.warp", design.file())
   var outcomes = ["fit", "sheets", "preview", "booklet --out out.html"].map(
-    command => run_command("{command} drawn.warp")
+    command => run_command("{command} d.warp")
   )
-  outcomes.push(CommandResult { ..run_command("order drawn.warp"), stdout: "" })
-  expect scenarios.read_file("drawn.warp") == design.file()
+  outcomes.push(CommandResult { ..run_command("order d.warp"), stdout: "" })
+  expect scenarios.read_file("d.warp") == design.file()
   (outcomes, saved_booklet().cut_text("yarn order</h2>").0)
 }
 
@@ -1159,7 +1141,7 @@ test "what we have changes nothing but a drawn design's order" (seed: Int, shelf
     stocked.yarns[color].have = grams
   }
 
-  with_design(bare, () => { expect all_but_the_order(stocked) == all_but_the_order(bare) })
+  with_file(bare.file(), () => { expect all_but_the_order(stocked) == all_but_the_order(bare) })
 }
 
 type Columns = Int where 1 <= it <= 30
@@ -1170,7 +1152,7 @@ test "a drawn design's previews blend the threads that its sheets wind" (
 ) with scenarios {
   design = drawn.draw(seed)
   expected = Expected(design, design.jobs())
-  with_design(design, () => {
+  with_file(design.file(), () => {
     warps = wind_sheets(expected)
     var pictures = List<Text>()
     for at, warp in warps {
@@ -1196,7 +1178,7 @@ fn check_evenness(design: drawn.Design) -> List<List<Int>> {
 test "a drawn design's warps are the most even that have their thread counts" (seed: Int)
     with scenarios {
   design = drawn.draw(seed)
-  with_design(design, () => { _ = check_evenness(design) })
+  with_file(design.file(), () => { _ = check_evenness(design) })
 }
 
 fn stripe(least: Int, most: Int, color: Int) -> drawn.Band {
@@ -1219,7 +1201,7 @@ fn wide_ranges(width: Int) -> drawn.Design {
 test "the nearest count comes before evenness, so close widths can look unalike" with scenarios {
   (width, repeats, threads) = each((22_10, 11, 15), (22_40, 4, 49))
   design = wide_ranges(width)
-  with_design(design, () => {
+  with_file(design.file(), () => {
     stripes = check_evenness(design)[0].chunks_by(color => color).filter(run => run[0] == 0)
     expect stripes.map(run => Int(run.size)) == List.filled(2 * repeats, threads)
   })
@@ -1227,7 +1209,7 @@ test "the nearest count comes before evenness, so close widths can look unalike"
 
 test "wide ranges are shared most evenly, from the narrowest warp to a full loom" with scenarios {
   design = wide_ranges(each(3_20, 6_00, 12_03, 18_00, 24_00, 37_20, 48_00, 61_17, 73_20))
-  with_design(design, () => { expect check_evenness(design).size == 1 })
+  with_file(design.file(), () => { expect check_evenness(design).size == 1 })
 }
 
 // A drawn design seldom has many layouts of one size to choose among.
@@ -1235,7 +1217,7 @@ test "a repeat and a center share the stretch most evenly, at every thread count
   waves = drawn.Band.repeat(drawn.Range { least: 1, most: 6 }, [stripe(1, 9, 0), stripe(1, 1, 1)])
   threads = each(5..=140)
   design = drawn.Design { ..wide_ranges(threads * 5), warp: [:mirror([waves], [stripe(1, 20, 2)])] }
-  with_design(design, () => { expect check_evenness(design)[0].size == threads })
+  with_file(design.file(), () => { expect check_evenness(design)[0].size == threads })
 }
 
 // The repeat begins and ends in its neighbors' yarn, so its edges can fall inside a round.
@@ -1254,7 +1236,7 @@ test "in rounds too, the stretch is shared most evenly at every thread count" wi
     weavers: [drawn.Weaver { ..plain.weavers[0], round, checkpoint: 12 }],
   }
 
-  with_design(design, () => { expect check_evenness(design)[0].size == threads })
+  with_file(design.file(), () => { expect check_evenness(design)[0].size == threads })
 }
 
 // Aiming one thread too low would pick a worse layout at 7 threads, and one too high at 16.
@@ -1262,5 +1244,5 @@ test "the stretch aims at exactly the threads that fit in the piece's width" wit
   waves = drawn.Band.repeat(drawn.Range { least: 1, most: 3 }, [stripe(1, 4, 0), stripe(1, 1, 1)])
   threads = each(3..=23)
   design = drawn.Design { ..wide_ranges(threads * 5), warp: [waves, stripe(1, 8, 2)] }
-  with_design(design, () => { expect check_evenness(design)[0].size == threads })
+  with_file(design.file(), () => { expect check_evenness(design)[0].size == threads })
 }
