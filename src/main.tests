@@ -7,7 +7,8 @@ import ./evenness
 import ./read_booklet
 import ./read_screen
 import ./recount { Expected, Page }
-import ./samples { belt_text, design_text }
+import ./samples { design_text }
+import ./small_design { SmallDesign, piece, three_yarns, weaver, yarn }
 
 // Runs the scene on a machine whose only file, d.warp, holds this text.
 fn with_file(text: Str, scene: fn()) {
@@ -328,7 +329,8 @@ const uneven_sheet = """
   """
 
 test "a warp whose like ranges come out unlike is said to be lopsided" with scenarios {
-  with_file(belt_text("2", `warp { 2..10 a  3 b  2..10 a }`), () => {
+  design = SmallDesign { warp: `warp { 2..10 a  3 b  2..10 a }` }
+  with_file(design.file(), () => {
     expect run_command("sheets d.warp") == CommandResult {
       stdout: uneven_sheet,
       stderr: "warp: belt by Juana does NOT read the same from both edges: thread 9 is b from the "
@@ -338,7 +340,8 @@ test "a warp whose like ranges come out unlike is said to be lopsided" with scen
 }
 
 test "bands after a mirror's center get a warning, and the same order" with scenarios {
-  with_file(belt_text("2", `warp { mirror { 2..10 q'an } around 1 b  2 a  1 b }`), () => {
+  design = SmallDesign { warp: `warp { mirror { 2..10 q'an } around 1 b  2 a  1 b }` }
+  with_file(design.file(), () => {
     expected = """
       Test: yarn order
 
@@ -360,7 +363,8 @@ test "bands after a mirror's center get a warning, and the same order" with scen
 }
 
 test "a warp that's meant to be lopsided gets no warning" with scenarios {
-  with_file(belt_text("2", `warp asymmetric { 2..10 a  3 b  2..10 a }`), () => {
+  design = SmallDesign { warp: `warp asymmetric { 2..10 a  3 b  2..10 a }` }
+  with_file(design.file(), () => {
     lines = uneven_sheet.lines().filter(line => not line.starts_with("It does NOT"))
     expect run_command("sheets d.warp") == CommandResult { stdout: "{lines.join("\n")}\n" }
   })
@@ -368,7 +372,8 @@ test "a warp that's meant to be lopsided gets no warning" with scenarios {
 
 // Saving into a closed pipe ends the program on the spot.
 test "a warning is shown even if the booklet goes into a closed pipe" with scenarios {
-  with_file(belt_text("2", `warp { 19 a  1 b }`), () => {
+  design = SmallDesign { warp: `warp { 19 a  1 b }` }
+  with_file(design.file(), () => {
     tool = scenarios.start_command("booklet d.warp --out /dev/stdout")
     tool.close_output()
     expect tool.wait_for_exit(10s) == 141
@@ -377,7 +382,12 @@ test "a warning is shown even if the booklet goes into a closed pipe" with scena
 }
 
 test "a fixed band can hold a long repeat" with scenarios {
-  with_file(belt_text("4", `warp { mirror { fixed { repeat 5 { 2 a  2 b } } } }`), () => {
+  design = SmallDesign {
+    pieces: [piece("belt", width: "4")],
+    warp: `warp { mirror { fixed { repeat 5 { 2 a  2 b } } } }`,
+  }
+
+  with_file(design.file(), () => {
     expected = """
       Test
 
@@ -390,8 +400,12 @@ test "a fixed band can hold a long repeat" with scenarios {
 }
 
 test "a fixed center that reads the same both ways is wound" with scenarios {
-  warp = `warp { mirror { 2..10 q'an } around fixed { repeat 2 { 1 b  2 a }  1 b } }`
-  with_file(belt_text("2.1", warp), () => {
+  design = SmallDesign {
+    pieces: [piece("belt", width: "2.1")],
+    warp: `warp { mirror { 2..10 q'an } around fixed { repeat 2 { 1 b  2 a }  1 b } }`,
+  }
+
+  with_file(design.file(), () => {
     expected = """
       Test: belt by Juana
       ===================
@@ -417,7 +431,8 @@ test "a fixed center that reads the same both ways is wound" with scenarios {
 }
 
 test "a fixed center that's lopsided is refused, with advice" with scenarios {
-  with_file(belt_text("2", `warp { mirror { 2..10 q'an } around fixed { 1 b  2 a  2 b } }`), () => {
+  design = SmallDesign { warp: `warp { mirror { 2..10 q'an } around fixed { 1 b  2 a  2 b } }` }
+  with_file(design.file(), () => {
     expect run_command("sheets d.warp") == rejected(
       "d.warp:7:37: a center has to read the same both ways, "
         + "so make it a stripe, a mirror, a `fixed` band that does, or a repeat of one"
@@ -426,8 +441,12 @@ test "a fixed center that's lopsided is refused, with advice" with scenarios {
 }
 
 test "a name is found with another apostrophe, and printed as it was declared" with scenarios {
-  text = belt_text("2", `warp { mirror { 4 q’an  2..10 a } around 2 Qʼan }`)
-  with_file(text.replace("Juana", "B'eleje'"), () => {
+  design = SmallDesign {
+    weavers: [weaver("B'eleje'")],
+    warp: `warp { mirror { 4 q’an  2..10 a } around 2 Qʼan }`,
+  }
+
+  with_file(design.file(), () => {
     expected = """
       Test: yarn order
 
@@ -444,8 +463,8 @@ test "a name is found with another apostrophe, and printed as it was declared" w
 }
 
 test "a name with another apostrophe is a duplicate" with scenarios {
-  second = `yarn q’an { color #ffff00 runs 10000 m/kg cone 100 g }`
-  with_file(belt_text("2", `warp { 20 a }`).replace("weaver", "{second}\nweaver"), () => {
+  design = SmallDesign { yarns: three_yarns() + [yarn("q’an", "#ffff00")], warp: `warp { 20 a }` }
+  with_file(design.file(), () => {
     expect run_command("order d.warp") == rejected("d.warp:5:6: there's already a yarn named q’an")
   })
 }
@@ -457,10 +476,13 @@ const name_patterns: List<Text> = ["q*an", "*aq", "b*eleje*", `"k*o ja*"`]
 
 // Declares a yarn, a weaver and a piece with one name, and then uses them by another.
 fn one_name_text(declared: Str, used: Str) -> Text {
-  belt_text("2", "warp \{ 20 {used} }  make 1 {used} by {used}")
-    .replace("yarn q'an", "yarn {declared}")
-    .replace("weaver Juana", "weaver {declared}")
-    .replace("piece belt", "piece {declared}")
+  SmallDesign {
+    yarns: three_yarns()[..2] + [yarn(declared, "#f0c040")],
+    weavers: [weaver(declared)],
+    pieces: [piece(declared, width: "2")],
+    warp: "warp \{ 20 {used} }",
+    makes: ["make 1 {used} by {used}"],
+  }.file()
 }
 
 test "wherever a name is used, its kind of apostrophe changes nothing" with scenarios {
@@ -502,15 +524,18 @@ test "a name without its apostrophe is another name" with scenarios {
   })
 }
 
-fn weaver_line(name: Str, winding: Str = "") -> Text {
-  "weaver {name} \{ density 10 threads/cm loom 50 cm waste 30 cm {winding} }\n"
-}
-
 test "each weaver is fitted in her own rounds, and the order pools their threads" with scenarios {
-  text = belt_text("3.1", `warp { mirror { 4 b  2..14 a } around 2..10 q‘an }`, "round 2 threads")
-    + weaver_line("Ixchel", "round 4 threads")
-    + weaver_line("Catarina")
-  with_file(text, () => {
+  design = SmallDesign {
+    weavers: [
+      weaver("Juana", more: "round 2 threads"),
+      weaver("Ixchel", more: "round 4 threads"),
+      weaver("Catarina"),
+    ],
+    pieces: [piece("belt", width: "3.1")],
+    warp: `warp { mirror { 4 b  2..14 a } around 2..10 q‘an }`,
+  }
+
+  with_file(design.file(), () => {
     table = """
       Test
 
@@ -539,8 +564,13 @@ test "each weaver is fitted in her own rounds, and the order pools their threads
 
 test "an odd center isn't padded, and is refused just for the weaver who winds in pairs"
     with scenarios {
-  text = belt_text("2.1", `warp { mirror { 2..12 a } around 3 b }`, "round 2 threads")
-  with_file(text + weaver_line("Catarina"), () => {
+  design = SmallDesign {
+    weavers: [weaver("Juana", more: "round 2 threads"), weaver("Catarina")],
+    pieces: [piece("belt", width: "2.1")],
+    warp: `warp { mirror { 2..12 a } around 3 b }`,
+  }
+
+  with_file(design.file(), () => {
     expected = """
       Test: yarn order
 
@@ -563,8 +593,13 @@ test "an odd center isn't padded, and is refused just for the weaver who winds i
 }
 
 test "a refusal offers the nearest widths that work in her rounds" with scenarios {
-  text = belt_text("2", `warp { mirror { 2..12 a } around 2 b }`, "round 2 threads")
-  with_file(text.replace("length", "tolerance 0.1 cm length"), () => {
+  design = SmallDesign {
+    weavers: [weaver("Juana", more: "round 2 threads")],
+    pieces: [piece("belt", width: "2", more: "tolerance 0.1 cm")],
+    warp: `warp { mirror { 2..12 a } around 2 b }`,
+  }
+
+  with_file(design.file(), () => {
     expect run_command("fit d.warp") == CommandResult {
       exit_code: 1,
       stderr: "warp: belt by Juana can't be 2 cm wide: "
@@ -575,8 +610,12 @@ test "a refusal offers the nearest widths that work in her rounds" with scenario
 }
 
 test "a checkpoint that would split a round is a mistake, shown where it's written" with scenarios {
-  warp = `warp { mirror { 2..12 a } around 2 b }`
-  with_file(belt_text("2", warp, "checkpoint 50 threads round 4 threads"), () => {
+  design = SmallDesign {
+    weavers: [weaver("Juana", more: "checkpoint 50 threads round 4 threads")],
+    warp: `warp { mirror { 2..12 a } around 2 b }`,
+  }
+
+  with_file(design.file(), () => {
     expect run_command("fit d.warp") == rejected(
       "d.warp:5:72: a checkpoint has to be a whole number of rounds, and 50 isn't a multiple of 4 threads"
     )
@@ -584,8 +623,13 @@ test "a checkpoint that would split a round is a mistake, shown where it's writt
 }
 
 test "a sheet counts its weaver's rounds" with scenarios {
-  warp = `warp { mirror { fixed { 2 b }  3..9 a } around 1..5 q'an }`
-  with_file(belt_text("2.1", warp, "checkpoint 3 rounds round 2 threads"), () => {
+  design = SmallDesign {
+    weavers: [weaver("Juana", more: "checkpoint 3 rounds round 2 threads")],
+    pieces: [piece("belt", width: "2.1")],
+    warp: `warp { mirror { fixed { 2 b }  3..9 a } around 1..5 q'an }`,
+  }
+
+  with_file(design.file(), () => {
     expected = """
       Test: belt by Juana
       ===================
@@ -615,8 +659,13 @@ test "a sheet counts its weaver's rounds" with scenarios {
 
 test "runs that cross the edges of a repeat, a fixed band and a mirror are wound whole"
     with scenarios {
-  warp = `warp { mirror { 1 a  repeat 1..5 { 1 a  2 b  1 a }  fixed { 1 a  3 q'an } } }`
-  with_file(belt_text("2.5", warp, "round 2 threads checkpoint 20 threads"), () => {
+  design = SmallDesign {
+    weavers: [weaver("Juana", more: "round 2 threads checkpoint 20 threads")],
+    pieces: [piece("belt", width: "2.5")],
+    warp: `warp { mirror { 1 a  repeat 1..5 { 1 a  2 b  1 a }  fixed { 1 a  3 q'an } } }`,
+  }
+
+  with_file(design.file(), () => {
     expected = """
       Test: belt by Juana
       ===================
@@ -648,8 +697,13 @@ test "runs that cross the edges of a repeat, a fixed band and a mirror are wound
 }
 
 test "a lopsided warp's warning names the first round that differs" with scenarios {
-  warp = `warp { 6 a  2..4 b  10..50 a }`
-  with_file(belt_text("4.9", warp, "round 3 threads"), () => {
+  design = SmallDesign {
+    weavers: [weaver("Juana", more: "round 3 threads")],
+    pieces: [piece("belt", width: "4.9")],
+    warp: `warp { 6 a  2..4 b  10..50 a }`,
+  }
+
+  with_file(design.file(), () => {
     expected = """
       Test: belt by Juana
       ===================
@@ -677,20 +731,12 @@ test "a lopsided warp's warning names the first round that differs" with scenari
   })
 }
 
-// Five scarves that take 210 g of a, 70 g of b and no q'an. Each argument adds to a yarn's fields.
-fn scarves_text(a: Str = "", b: Str = "", unused: Str = "") -> Text {
-  """
-    design Test
-    yarn a \{ color #1f2f63 runs 10000 m/kg cone 100 g {a} }
-    yarn b \{ color #b81f45 runs 10000 m/kg cone 100 g {b} }
-    yarn q'an \{ color #f0c040 runs 10000 m/kg cone 100 g {unused} }
-    weaver Juana \{ density 10 threads/cm loom 50 cm waste 30 cm }
-    weaver Ixchel \{ density 10 threads/cm loom 50 cm waste 25 cm round 2 threads }
-    piece scarf \{ width 40 cm length 100 cm takeup 10% }
-    warp \{ mirror \{ 150 a } around 100 b }
-    make 5 scarf by Juana
-
-    """
+// Five scarves that take 210 g of a, 70 g of b and no q'an.
+const scarves = SmallDesign {
+  weavers: [weaver("Juana"), weaver("Ixchel", waste: "25", more: "round 2 threads")],
+  pieces: [piece("scarf", width: "40")],
+  warp: `warp { mirror { 150 a } around 100 b }`,
+  makes: ["make 5 scarf by Juana"],
 }
 
 fn printed_order(table: Str, jobs: Str = "5 × scarf by Juana") -> CommandResult {
@@ -707,50 +753,59 @@ fn printed_order(table: Str, jobs: Str = "5 × scarf by Juana") -> CommandResult
 }
 
 test "the order uses what we have first, and doesn't write it back" with scenarios {
-  text = scarves_text(a: "have 120 g")
+  design = SmallDesign { ..scarves, yarns: three_yarns(a: "have 120 g") }
   table = """
     Yarn   Length  Weight   Have        Buy  Left over
     a     2,100 m   210 g  120 g  1 × 100 g       10 g
     b       700 m    70 g    0 g  1 × 100 g       30 g
     """
-  with_file(text, () => {
+  with_file(design.file(), () => {
     expect run_command("order d.warp") == printed_order(table)
-    expect scenarios.read_file("d.warp") == text
+    expect scenarios.read_file("d.warp") == design.file()
   })
 }
 
 test "just enough on the shelf buys none, and a gram less buys a cone" with scenarios {
-  text = scarves_text(a: "have 210 g", b: "have 69 g")
+  design = SmallDesign { ..scarves, yarns: three_yarns(a: "have 210 g", b: "have 69 g") }
   table = """
     Yarn   Length  Weight   Have        Buy  Left over
     a     2,100 m   210 g  210 g       none        0 g
     b       700 m    70 g   69 g  1 × 100 g       99 g
     """
-  with_file(text, () => { expect run_command("order d.warp") == printed_order(table) })
+  with_file(design.file(), () => { expect run_command("order d.warp") == printed_order(table) })
 }
 
 test "more than a cone can be left over, and a yarn that isn't used has no row" with scenarios {
-  text = scarves_text(a: "have 100000 g", b: "have 1500 g", unused: "have 500 g")
+  design = SmallDesign {
+    ..scarves,
+    yarns: three_yarns(a: "have 100000 g", b: "have 1500 g", qan: "have 500 g"),
+  }
+
   table = """
     Yarn   Length  Weight       Have   Buy  Left over
     a     2,100 m   210 g  100,000 g  none   99,790 g
     b       700 m    70 g    1,500 g  none    1,430 g
     """
-  with_file(text, () => { expect run_command("order d.warp") == printed_order(table) })
+  with_file(design.file(), () => { expect run_command("order d.warp") == printed_order(table) })
 }
 
 test "the Have column is left out if every row would say 0 g" with scenarios {
-  text = scarves_text(a: "have 0 g", unused: "have 500 g")
+  design = SmallDesign { ..scarves, yarns: three_yarns(a: "have 0 g", qan: "have 500 g") }
   table = """
     Yarn   Length  Weight        Buy  Left over
     a     2,100 m   210 g  3 × 100 g       90 g
     b       700 m    70 g  1 × 100 g       30 g
     """
-  with_file(text, () => { expect run_command("order d.warp") == printed_order(table) })
+  with_file(design.file(), () => { expect run_command("order d.warp") == printed_order(table) })
 }
 
 test "the weavers share one shelf, and an order for one of them counts none of it" with scenarios {
-  text = scarves_text(a: "have 150 g", b: "have 84 g") + "make 1 scarf by Ixchel"
+  design = SmallDesign {
+    ..scarves,
+    yarns: three_yarns(a: "have 150 g", b: "have 84 g"),
+    makes: scarves.makes + ["make 1 scarf by Ixchel"],
+  }
+
   together = """
     Yarn   Length  Weight   Have        Buy  Left over
     a     2,505 m   251 g  150 g  2 × 100 g       99 g
@@ -761,7 +816,7 @@ test "the weavers share one shelf, and an order for one of them counts none of i
     a      405 m    41 g  1 × 100 g       59 g
     b      135 m    14 g  1 × 100 g       86 g
     """
-  with_file(text, () => {
+  with_file(design.file(), () => {
     expect run_command("order d.warp")
       == printed_order(together, "5 × scarf by Juana, 1 × scarf by Ixchel")
     expect run_command("order d.warp --weaver Ixchel") == printed_part(alone, "1 × scarf by Ixchel")
@@ -781,7 +836,13 @@ const all_bought = """
   """
 
 test "an order for part of the work leaves the shelf alone, and says so" with scenarios {
-  with_file(scarves_text(a: "have 250 g") + "make 5 scarf by Ixchel", () => {
+  design = SmallDesign {
+    ..scarves,
+    yarns: three_yarns(a: "have 250 g"),
+    makes: scarves.makes + ["make 5 scarf by Ixchel"],
+  }
+
+  with_file(design.file(), () => {
     expect run_command("order d.warp --weaver Juana") == printed_part(all_bought)
     expect run_command("booklet d.warp --weaver Juana --out out.html") == CommandResult {}
     Page { rows, below, .. } = read_booklet.read(saved_booklet()).order.page
@@ -791,39 +852,57 @@ test "an order for part of the work leaves the shelf alone, and says so" with sc
 }
 
 test "a job that's left out makes an order partial, even if it would be refused" with scenarios {
-  shawl = "piece shawl \{ width 65 cm length 200 cm takeup 10% }  make 1 shawl by Juana"
-  with_file(scarves_text(b: "have 70 g") + shawl, () => {
+  design = SmallDesign {
+    ..scarves,
+    yarns: three_yarns(b: "have 70 g"),
+    pieces: scarves.pieces + [piece("shawl", width: "65", length: "200")],
+    makes: scarves.makes + ["make 1 shawl by Juana"],
+  }
+
+  with_file(design.file(), () => {
     expect run_command("order d.warp --piece scarf") == printed_part(all_bought)
   })
 }
 
 test "an option that leaves no job out still uses the shelf" with scenarios {
+  design = SmallDesign {
+    ..scarves,
+    yarns: three_yarns(a: "have 250 g"),
+    makes: scarves.makes + ["make 5 scarf by Ixchel"],
+  }
+
   table = """
     Yarn   Length  Weight   Have        Buy  Left over
     a     4,125 m   413 g  250 g  2 × 100 g       37 g
     b     1,375 m   138 g    0 g  2 × 100 g       62 g
     """
-  with_file(scarves_text(a: "have 250 g") + "make 5 scarf by Ixchel", () => {
+  with_file(design.file(), () => {
     expect run_command("order d.warp --piece scarf")
       == printed_order(table, "5 × scarf by Juana, 5 × scarf by Ixchel")
   })
 }
 
 test "a partial order doesn't speak of the shelf if we have none of its yarns" with scenarios {
+  design = SmallDesign {
+    ..scarves,
+    yarns: three_yarns(a: "have 0 g", qan: "have 500 g"),
+    makes: scarves.makes + ["make 5 scarf by Ixchel"],
+  }
+
   table = """
     Yarn   Length  Weight        Buy  Left over
     a     2,025 m   203 g  3 × 100 g       97 g
     b       675 m    68 g  1 × 100 g       32 g
     """
-  with_file(scarves_text(a: "have 0 g", unused: "have 500 g") + "make 5 scarf by Ixchel", () => {
+  with_file(design.file(), () => {
     expect run_command("order d.warp --weaver Ixchel")
       == printed_order(table, "5 × scarf by Ixchel")
   })
 }
 
 test "a mistake in what we have is shown where it's written" with scenarios {
-  (text, line) = each((scarves_text(a: "have 12.5 g"), 2), (scarves_text(b: "have 100001 g"), 3))
-  with_file(text, () => {
+  (yarns, line) = each((three_yarns(a: "have 12.5 g"), 2), (three_yarns(b: "have 100001 g"), 3))
+  with_file(SmallDesign { ..scarves, yarns }.file(), () => {
     expect run_command("order d.warp")
       == rejected("d.warp:{line}:56: expected whole grams such as 300 g, from 0 to 100000")
   })
@@ -833,19 +912,14 @@ fn unlike(most: Str, fewest: Str) -> Text {
   "warp: {most} stripes, but {fewest}. Compare their previews before you wind.\n"
 }
 
-const unlike_scarves = """
-  design Test
-  yarn a \{ color #1f2f63 runs 10000 m/kg cone 100 g }
-  yarn b \{ color #b81f45 runs 10000 m/kg cone 100 g }
-  weaver Juana \{ density 20 threads/cm loom 50 cm waste 30 cm }
-  weaver Ixchel \{ density 20.5 threads/cm loom 50 cm waste 30 cm }
-  piece scarf \{ width 22 cm length 100 cm takeup 10% }
-  warp \{ mirror \{ fixed \{ 12 b } repeat 2..20 \{ 6..60 a 4 b } } }
-
-  """
-
 test "two weavers' scarves that don't match get a warning, if the command covers both"
     with scenarios {
+  design = SmallDesign {
+    weavers: [weaver("Juana", density: "20"), weaver("Ixchel", density: "20.5")],
+    pieces: [piece("scarf", width: "22")],
+    warp: `warp { mirror { fixed { 12 b } repeat 2..20 { 6..60 a 4 b } } }`,
+  }
+
   table = """
     Test
 
@@ -856,22 +930,19 @@ test "two weavers' scarves that don't match get a warning, if the command covers
     """
   warning = "warp: scarf by Juana has 33 stripes, but scarf by Ixchel has 17. "
     + "Compare their previews before you wind.\n"
-  with_file(unlike_scarves, () => {
+  with_file(design.file(), () => {
     expect run_command("fit d.warp") == CommandResult { stdout: table, stderr: warning }
     expect run_command("fit d.warp --weaver {each("Juana", "Ixchel")}").stderr == ""
   })
 }
 
-// Ixchel, Juana and Catarina each make a 2 cm belt, and only Juana's density isn't 10 threads/cm.
-fn three_belts(density: Str, warp: Str) -> Text {
-  belt_text("2", warp)
-      .replace("density 10", "density {density}")
-      .replace("weaver Juana", "{weaver_line("Ixchel")}weaver Juana")
-    + weaver_line("Catarina")
-}
-
 test "half as many stripes again is enough, even if asymmetric, and a tie goes to the earlier job"
     with scenarios {
+  design = SmallDesign {
+    weavers: [weaver("Ixchel"), weaver("Juana", density: "15"), weaver("Catarina")],
+    warp: `warp asymmetric { repeat 2..3 { 2 a  3 a  5 b } }`,
+  }
+
   table = """
     Test
 
@@ -881,7 +952,7 @@ test "half as many stripes again is enough, even if asymmetric, and a tie goes t
     belt   Catarina     1       20   2 cm       2 cm
 
     """
-  with_file(three_belts("15", `warp asymmetric { repeat 2..3 { 2 a  3 a  5 b } }`), () => {
+  with_file(design.file(), () => {
     expect run_command("fit d.warp") == CommandResult {
       stdout: table,
       stderr: unlike("belt by Juana has 6", "belt by Ixchel has 4"),
@@ -890,7 +961,12 @@ test "half as many stripes again is enough, even if asymmetric, and a tie goes t
 }
 
 test "28 stripes to 20 is too little for a warning" with scenarios {
-  with_file(three_belts("14", `warp asymmetric { repeat 1..20 { 1 a  1 b } }`), () => {
+  design = SmallDesign {
+    weavers: [weaver("Ixchel"), weaver("Juana", density: "14"), weaver("Catarina")],
+    warp: `warp asymmetric { repeat 1..20 { 1 a  1 b } }`,
+  }
+
+  with_file(design.file(), () => {
     outcome = run_command("fit d.warp")
     expect outcome.stdout.contains(" 28 ") and outcome.stderr == ""
   })

@@ -87,18 +87,3 @@ pub const design_text = """
   warp \{ mirror \{ fixed \{ 3 rojo } 2..10 añil } around 1 rojo }
 
   """
-
-// Makes a file with one belt, at 10 threads/cm, from its width, its `warp` statement and any
-// more of its weaver's fields.
-pub fn belt_text(width_cm: Str, warp: Str, winding: Str = "") -> Text {
-  """
-    design Test
-    yarn a \{ color #1f2f63 runs 10000 m/kg cone 100 g }
-    yarn b \{ color #b81f45 runs 10000 m/kg cone 100 g }
-    yarn q'an \{ color #f0c040 runs 10000 m/kg cone 100 g }
-    weaver Juana \{ density 10 threads/cm loom 50 cm waste 30 cm {winding} }
-    piece belt \{ width {width_cm} cm length 100 cm takeup 10% }
-    {warp}
-
-    """
-}
