@@ -129,21 +129,42 @@ test "sheets prints each step and checkpoint" with scenarios {
   })
 }
 
+// What `order` prints for this table and these jobs.
+fn printed_order(
+  table: Str,
+  jobs: Str,
+  refused: Str? = none,
+  is_shelf_left_out: Bool = false,
+  title: Str = "Test",
+) -> Text {
+  var text = "{title}: yarn order\n\n{table}\n\n"
+  text.add("This is warp yarn only, with take-up and loom waste. Weft is extra.\n")
+  if is_shelf_left_out {
+    text.add("This is only part of the work, so the yarn on the shelf isn't counted.\n")
+  }
+
+  text.add("For: {jobs}.\n")
+  if refused is some(listed) {
+    text.add("NOT INCLUDED, as the width was refused: {listed}.\n")
+  }
+
+  text
+}
+
 test "order totals each color, and names the warp that it leaves out" with scenarios {
   with_file(design_text + "make 3 belt by Ana make 1 belt by Rosa make 2 strap by Ana", () => {
     // Ana winds 3 × (7 rojo + 8 añil) at 200 cm, and Rosa 7 rojo + 18 añil at 165 cm.
-    expected = """
-      Little belt: yarn order
-
+    table = """
       Yarn  Length  Weight       Buy  Left over
       rojo    54 m    54 g  6 × 10 g        6 g
       añil    78 m    39 g  4 × 10 g        1 g
-
-      This is warp yarn only, with take-up and loom waste. Weft is extra.
-      For: 3 × belt by Ana, 1 × belt by Rosa.
-      NOT INCLUDED, as the width was refused: 2 × strap by Ana.
-
       """
+    expected = printed_order(
+      table,
+      "3 × belt by Ana, 1 × belt by Rosa",
+      refused: "2 × strap by Ana",
+      title: "Little belt",
+    )
     expect run_command("order d.warp")
       == CommandResult { exit_code: 1, stdout: expected, stderr: refusal }
   })
@@ -342,18 +363,13 @@ test "a warp whose like ranges come out unlike is said to be lopsided" with scen
 test "bands after a mirror's center get a warning, and the same order" with scenarios {
   design = SmallDesign { warp: `warp { mirror { 2..10 q'an } around 1 b  2 a  1 b }` }
   with_file(design.file(), () => {
-    expected = """
-      Test: yarn order
-
+    table = """
       Yarn  Length  Weight        Buy  Left over
       a        3 m     1 g  1 × 100 g       99 g
       b        3 m     1 g  1 × 100 g       99 g
       q'an    23 m     3 g  1 × 100 g       97 g
-
-      This is warp yarn only, with take-up and loom waste. Weft is extra.
-      For: 1 × belt by Juana.
-
       """
+    expected = printed_order(table, "1 × belt by Juana")
     expect run_command("order d.warp") == CommandResult {
       stdout: expected,
       stderr: "warp: belt by Juana does NOT read the same from both edges: thread 1 is q'an from "
@@ -447,17 +463,12 @@ test "a name is found with another apostrophe, and printed as it was declared" w
   }
 
   with_file(design.file(), () => {
-    expected = """
-      Test: yarn order
-
+    table = """
       Yarn  Length  Weight        Buy  Left over
       a       14 m     2 g  1 × 100 g       98 g
       q'an    14 m     2 g  1 × 100 g       98 g
-
-      This is warp yarn only, with take-up and loom waste. Weft is extra.
-      For: 1 × belt by B'eleje'.
-
       """
+    expected = printed_order(table, "1 × belt by B'eleje'")
     expect run_command("order d.warp --weaver b’eleje’") == CommandResult { stdout: expected }
   })
 }
@@ -545,18 +556,14 @@ test "each weaver is fitted in her own rounds, and the order pools their threads
       belt   Catarina     1       31  3.1 cm     3.1 cm
 
       """
-    order = """
-      Test: yarn order
-
+    order_table = """
       Yarn  Length  Weight        Buy  Left over
       a       68 m     7 g  1 × 100 g       93 g
       b       34 m     4 g  1 × 100 g       96 g
       q'an    30 m     3 g  1 × 100 g       97 g
-
-      This is warp yarn only, with take-up and loom waste. Weft is extra.
-      For: 1 × belt by Juana, 1 × belt by Ixchel, 1 × belt by Catarina.
-
       """
+    order =
+      printed_order(order_table, "1 × belt by Juana, 1 × belt by Ixchel, 1 × belt by Catarina")
     expect run_command("fit d.warp") == CommandResult { stdout: table }
     expect run_command("order d.warp") == CommandResult { stdout: order }
   })
@@ -571,18 +578,12 @@ test "an odd center isn't padded, and is refused just for the weaver who winds i
   }
 
   with_file(design.file(), () => {
-    expected = """
-      Test: yarn order
-
+    table = """
       Yarn  Length  Weight        Buy  Left over
       a       26 m     3 g  1 × 100 g       97 g
       b        5 m     1 g  1 × 100 g       99 g
-
-      This is warp yarn only, with take-up and loom waste. Weft is extra.
-      For: 1 × belt by Catarina.
-      NOT INCLUDED, as the width was refused: 1 × belt by Juana.
-
       """
+    expected = printed_order(table, "1 × belt by Catarina", refused: "1 × belt by Juana")
     expect run_command("order d.warp") == CommandResult {
       exit_code: 1,
       stdout: expected,
@@ -739,19 +740,6 @@ const scarves = SmallDesign {
   makes: ["make 5 scarf by Juana"],
 }
 
-fn printed_order(table: Str, jobs: Str = "5 × scarf by Juana") -> CommandResult {
-  stdout = """
-    Test: yarn order
-
-    {table}
-
-    This is warp yarn only, with take-up and loom waste. Weft is extra.
-    For: {jobs}.
-
-    """
-  CommandResult { stdout }
-}
-
 test "the order uses what we have first, and doesn't write it back" with scenarios {
   design = SmallDesign { ..scarves, yarns: three_yarns(a: "have 120 g") }
   table = """
@@ -760,7 +748,8 @@ test "the order uses what we have first, and doesn't write it back" with scenari
     b       700 m    70 g    0 g  1 × 100 g       30 g
     """
   with_file(design.file(), () => {
-    expect run_command("order d.warp") == printed_order(table)
+    expect run_command("order d.warp")
+      == CommandResult { stdout: printed_order(table, "5 × scarf by Juana") }
     expect scenarios.read_file("d.warp") == design.file()
   })
 }
@@ -772,7 +761,10 @@ test "just enough on the shelf buys none, and a gram less buys a cone" with scen
     a     2,100 m   210 g  210 g       none        0 g
     b       700 m    70 g   69 g  1 × 100 g       99 g
     """
-  with_file(design.file(), () => { expect run_command("order d.warp") == printed_order(table) })
+  with_file(design.file(), () => {
+    expect run_command("order d.warp")
+      == CommandResult { stdout: printed_order(table, "5 × scarf by Juana") }
+  })
 }
 
 test "more than a cone can be left over, and a yarn that isn't used has no row" with scenarios {
@@ -786,7 +778,10 @@ test "more than a cone can be left over, and a yarn that isn't used has no row" 
     a     2,100 m   210 g  100,000 g  none   99,790 g
     b       700 m    70 g    1,500 g  none    1,430 g
     """
-  with_file(design.file(), () => { expect run_command("order d.warp") == printed_order(table) })
+  with_file(design.file(), () => {
+    expect run_command("order d.warp")
+      == CommandResult { stdout: printed_order(table, "5 × scarf by Juana") }
+  })
 }
 
 test "the Have column is left out if every row would say 0 g" with scenarios {
@@ -796,7 +791,10 @@ test "the Have column is left out if every row would say 0 g" with scenarios {
     a     2,100 m   210 g  3 × 100 g       90 g
     b       700 m    70 g  1 × 100 g       30 g
     """
-  with_file(design.file(), () => { expect run_command("order d.warp") == printed_order(table) })
+  with_file(design.file(), () => {
+    expect run_command("order d.warp")
+      == CommandResult { stdout: printed_order(table, "5 × scarf by Juana") }
+  })
 }
 
 test "the weavers share one shelf, and an order for one of them counts none of it" with scenarios {
@@ -817,23 +815,25 @@ test "the weavers share one shelf, and an order for one of them counts none of i
     b      135 m    14 g  1 × 100 g       86 g
     """
   with_file(design.file(), () => {
-    expect run_command("order d.warp")
-      == printed_order(together, "5 × scarf by Juana, 1 × scarf by Ixchel")
-    expect run_command("order d.warp --weaver Ixchel") == printed_part(alone, "1 × scarf by Ixchel")
+    expect run_command("order d.warp") == CommandResult {
+      stdout: printed_order(together, "5 × scarf by Juana, 1 × scarf by Ixchel"),
+    }
+
+    expect run_command("order d.warp --weaver Ixchel") == CommandResult {
+      stdout: printed_order(alone, "1 × scarf by Ixchel", is_shelf_left_out: true),
+    }
   })
 }
 
-const part_note = "This is only part of the work, so the yarn on the shelf isn't counted.\n"
-
-fn printed_part(table: Str, jobs: Str = "5 × scarf by Juana") -> CommandResult {
-  CommandResult { stdout: printed_order(table, jobs).stdout.replace("For:", "{part_note}For:") }
+// The order for Juana's scarves, when they're only part of the work.
+fn all_bought() -> Text {
+  table = """
+    Yarn   Length  Weight        Buy  Left over
+    a     2,100 m   210 g  3 × 100 g       90 g
+    b       700 m    70 g  1 × 100 g       30 g
+    """
+  printed_order(table, "5 × scarf by Juana", is_shelf_left_out: true)
 }
-
-const all_bought = """
-  Yarn   Length  Weight        Buy  Left over
-  a     2,100 m   210 g  3 × 100 g       90 g
-  b       700 m    70 g  1 × 100 g       30 g
-  """
 
 test "an order for part of the work leaves the shelf alone, and says so" with scenarios {
   design = SmallDesign {
@@ -843,10 +843,10 @@ test "an order for part of the work leaves the shelf alone, and says so" with sc
   }
 
   with_file(design.file(), () => {
-    expect run_command("order d.warp --weaver Juana") == printed_part(all_bought)
+    expect run_command("order d.warp --weaver Juana") == CommandResult { stdout: all_bought() }
     expect run_command("booklet d.warp --weaver Juana --out out.html") == CommandResult {}
     Page { rows, below, .. } = read_booklet.read(saved_booklet()).order.page
-    printed = read_screen.order(printed_part(all_bought).stdout)
+    printed = read_screen.order(all_bought())
     expect rows == printed.rows and below == printed.below
   })
 }
@@ -860,7 +860,7 @@ test "a job that's left out makes an order partial, even if it would be refused"
   }
 
   with_file(design.file(), () => {
-    expect run_command("order d.warp --piece scarf") == printed_part(all_bought)
+    expect run_command("order d.warp --piece scarf") == CommandResult { stdout: all_bought() }
   })
 }
 
@@ -878,7 +878,7 @@ test "an option that leaves no job out still uses the shelf" with scenarios {
     """
   with_file(design.file(), () => {
     expect run_command("order d.warp --piece scarf")
-      == printed_order(table, "5 × scarf by Juana, 5 × scarf by Ixchel")
+      == CommandResult { stdout: printed_order(table, "5 × scarf by Juana, 5 × scarf by Ixchel") }
   })
 }
 
@@ -896,7 +896,7 @@ test "a partial order doesn't speak of the shelf if we have none of its yarns" w
     """
   with_file(design.file(), () => {
     expect run_command("order d.warp --weaver Ixchel")
-      == printed_order(table, "5 × scarf by Ixchel")
+      == CommandResult { stdout: printed_order(table, "5 × scarf by Ixchel") }
   })
 }
 
