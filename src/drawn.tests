@@ -34,6 +34,27 @@ pub fn Design.jobs(self) -> List<Job> {
   @pieces.flat_map(piece => @weavers.map(weaver => Job { piece, weaver, copies: 1 }))
 }
 
+// The names that are given to `--piece` and `--weaver`.
+pub data Choice { piece: Text? = none, weaver: Text? = none }
+
+// The three ways to ask for a job: by its piece, by its weaver and by both.
+pub fn choices(piece: Text, weaver: Text) -> List<Choice> {
+  [Choice { piece }, Choice { weaver }, Choice { piece, weaver }]
+}
+
+pub fn Choice.options(self) -> Text {
+  piece = @piece.map(name => "--piece '{name}'") else ""
+  weaver = @weaver.map(name => "--weaver '{name}'") else ""
+  "{piece} {weaver}"
+}
+
+pub fn Choice.jobs_in(self, design: Design) -> List<Job> {
+  design.jobs().filter(
+    job => job.piece.name.equals_no_case_ascii(@piece else job.piece.name)
+      and job.weaver.name.equals_no_case_ascii(@weaver else job.weaver.name)
+  )
+}
+
 pub fn Job.label(self) -> Text { "{@piece.name} by {@weaver.name}" }
 
 // The piece's length, its take-up and the waste, rounded up to a centimeter.

@@ -982,22 +982,22 @@ fn check_report(outcome: CommandResult, expected: Expected, warps: [List<Int>]) 
 }
 
 // Returns the warps that the printed sheets wind.
-fn wind_sheets(expected: Expected, options: Str = "") -> List<List<Int>> {
-  outcome = run_command("sheets d.warp {options}")
+fn wind_sheets(expected: Expected) -> List<List<Int>> {
+  outcome = run_command("sheets d.warp {expected.choice.options()}")
   warps = expected.wind(read_screen.sheets(outcome.stdout))
   check_report(outcome, expected, warps)
   warps
 }
 
 // Returns what another command prints for those warps.
-fn run_drawn(command: Str, expected: Expected, warps: [List<Int>], options: Str = "") -> Text {
-  outcome = run_command("{command} d.warp {options}")
+fn run_drawn(command: Str, expected: Expected, warps: [List<Int>]) -> Text {
+  outcome = run_command("{command} d.warp {expected.choice.options()}")
   check_report(outcome, expected, warps)
   outcome.stdout
 }
 
 fn check_fit(design: drawn.Design) {
-  expected = Expected(design, design.jobs())
+  expected = Expected(design)
   printed = run_drawn("fit", expected, wind_sheets(expected))
   if expected.made.is_empty() {
     expect printed == ""
@@ -1038,7 +1038,7 @@ test "every command reports a drawn design's warnings and refusals when its outp
   seed: Int,
 ) with scenarios {
   design = drawn.draw(seed)
-  expected = Expected(design, design.jobs())
+  expected = Expected(design)
   command = each("fit", "sheets", "preview", "order", "booklet --out lost/out.html")
   with_file(design.file(), () => {
     messages = expected.messages(wind_sheets(expected))
@@ -1052,15 +1052,15 @@ test "every command reports a drawn design's warnings and refusals when its outp
   })
 }
 
-fn check_sheets_and_order(expected: Expected, options: Str = "") {
-  warps = wind_sheets(expected, options)
-  expected.check_order(read_screen.order(run_drawn("order", expected, warps, options)), warps)
+fn check_sheets_and_order(expected: Expected) {
+  warps = wind_sheets(expected)
+  expected.check_order(read_screen.order(run_drawn("order", expected, warps)), warps)
 }
 
 test "a drawn design's sheets wind its warps, and its order is for what they wind" (seed: Int)
     with scenarios {
   design = drawn.draw(seed)
-  with_file(design.file(), () => check_sheets_and_order(Expected(design, design.jobs())))
+  with_file(design.file(), () => check_sheets_and_order(Expected(design)))
 }
 
 test "--piece and --weaver give the sheets and the order for just those warps" (seed: Int)
@@ -1068,31 +1068,22 @@ test "--piece and --weaver give the sheets and the order for just those warps" (
   design = drawn.draw(seed)
   jobs = design.jobs()
   drawn.Job { piece, weaver, .. } = jobs[jobs.size - 1]
-  by_piece = "--piece '{piece.name.upper_ascii()}'"
-  by_weaver = "--weaver '{weaver.name.lower_ascii()}'"
   with_file(design.file(), () => {
-    check_sheets_and_order(Expected(design, jobs.filter(job => job.piece == piece)), by_piece)
-    check_sheets_and_order(Expected(design, jobs.filter(job => job.weaver == weaver)), by_weaver)
-    check_sheets_and_order(Expected(design, jobs.last_items(1)), "{by_piece} {by_weaver}")
+    for choice in drawn.choices(piece.name.upper_ascii(), weaver.name.lower_ascii()) {
+      check_sheets_and_order(Expected(design, choice))
+    }
   })
 }
 
-// Returns the options for some orders that cover each job once.
-fn divide(jobs: [drawn.Job], edit rng: random.Rng) -> List<Text> {
-  var orders = List<Text>(), left = copy jobs
-  while rng.choice(left) is some(chosen) {
-    drawn.Job { piece, weaver, .. } = copy chosen
-    by_piece = "--piece '{piece.name}'"
-    by_weaver = "--weaver '{weaver.name}'"
-    (options, covered): (Text, List<drawn.Job>) = match rng.below(3) {
-      0 => (by_piece, jobs.filter(job => job.piece == piece))
-      1 => (by_weaver, jobs.filter(job => job.weaver == weaver))
-      else => ("{by_piece} {by_weaver}", [chosen])
-    }
-
-    if not covered.all(job => left.has(job)) { continue }
-    orders.push(options)
-    left.retain(job => not covered.has(job))
+// Returns the choices for some orders that cover each job once.
+fn divide(design: drawn.Design, edit rng: random.Rng) -> List<drawn.Choice> {
+  var orders = List<drawn.Choice>(), left = design.jobs()
+  while rng.choice(left) is some(job) {
+    choice = drawn.choices(job.piece.name, job.weaver.name)[rng.below(3)]
+    covered = choice.jobs_in(design)
+    if not covered.all(other => left.has(other)) { continue }
+    orders.push(choice)
+    left.retain(other => not covered.has(other))
   }
 
   orders
@@ -1101,7 +1092,7 @@ fn divide(jobs: [drawn.Job], edit rng: random.Rng) -> List<Text> {
 test "however the work is divided among orders, they and the shelf are enough for it" (seed: Int)
     with scenarios {
   var design = drawn.draw(seed), rng = random.new(seed)
-  expected = Expected(design, design.jobs())
+  expected = Expected(design)
   with_file(design.file(), () => {
     used_cm = expected.used_cm(wind_sheets(expected))
 
@@ -1111,8 +1102,8 @@ test "however the work is divided among orders, they and the shelf are enough fo
     }
 
     scenarios.write_file("d.warp", design.file())
-    orders = divide(design.jobs(), edit rng)
-      .map(options => read_screen.order(run_command("order d.warp {options}").stdout))
+    orders = divide(design, edit rng)
+      .map(choice => read_screen.order(run_command("order d.warp {choice.options()}").stdout))
     for color, yarn in design.yarns {
       grams = (yarn.have else 0) + orders.sum(order => order.grams_to_buy(yarn.name))
       expect grams * yarn.meters_per_kg >= used_cm[color] * 10
@@ -1123,10 +1114,10 @@ test "however the work is divided among orders, they and the shelf are enough fo
 test "a drawn design's booklet winds the same warps, and draws each thread in its color" (seed: Int)
     with scenarios {
   design = drawn.draw(seed)
-  expected = Expected(design, design.jobs())
+  expected = Expected(design)
   with_file(design.file(), () => {
     warps = wind_sheets(expected)
-    expect run_drawn("booklet", expected, warps, "--out out.html") == ""
+    expect run_drawn("booklet --out out.html", expected, warps) == ""
     expect expected.check_booklet(read_booklet.read(saved_booklet())) == warps
   })
 }
@@ -1162,8 +1153,7 @@ fn draw_unlike_weavers(seed: Int) -> drawn.Design {
 test "every command warns of the pieces whose stripes differ, as the model says" (seed: Int)
     with scenarios {
   design = draw_unlike_weavers(seed)
-  jobs = design.jobs()
-  expected = Expected(design, jobs)
+  expected = Expected(design)
   with_file(design.file(), () => {
     warps = wind_sheets(expected)
     for command in ["fit", "preview", "order", "booklet --out out.html"] {
@@ -1171,15 +1161,10 @@ test "every command warns of the pieces whose stripes differ, as the model says"
     }
 
     expect expected.check_booklet(read_booklet.read(saved_booklet())) == warps
-    drawn.Job { piece, weaver, .. } = jobs[0]
-    _ = wind_sheets(
-      Expected(design, jobs.filter(job => job.piece == piece)),
-      "--piece {piece.name}",
-    )
-    _ = wind_sheets(
-      Expected(design, jobs.filter(job => job.weaver == weaver)),
-      "--weaver {weaver.name}",
-    )
+    first = design.jobs()[0]
+    for choice in drawn.choices(first.piece.name, first.weaver.name) {
+      _ = wind_sheets(Expected(design, choice))
+    }
   })
 }
 
@@ -1227,7 +1212,7 @@ test "a drawn design's previews blend the threads that its sheets wind" (
   columns: Columns,
 ) with scenarios {
   design = drawn.draw(seed)
-  expected = Expected(design, design.jobs())
+  expected = Expected(design)
   with_file(design.file(), () => {
     warps = wind_sheets(expected)
     var pictures = List<Text>()
@@ -1239,13 +1224,13 @@ test "a drawn design's previews blend the threads that its sheets wind" (
       pictures.push("{expected.made[at].caption()}\n{row.repeat(5)}")
     }
 
-    expect run_drawn("preview", expected, warps, "--columns {columns}") == pictures.join("\n")
+    expect run_drawn("preview --columns {columns}", expected, warps) == pictures.join("\n")
   })
 }
 
 // Returns the warps that the design's sheets wind.
 fn check_evenness(design: drawn.Design) -> List<List<Int>> {
-  expected = Expected(design, design.jobs())
+  expected = Expected(design)
   warps = wind_sheets(expected)
   for at, warp in warps { evenness.check(warp, design.warp, expected.made[at].job) }
   warps

@@ -1,5 +1,5 @@
 // Checks what the program printed for a drawn design, as a careful weaver would.
-import ./drawn { Design, Job, decimal }
+import ./drawn { Choice, Design, Job, decimal }
 import ./read_booklet { Booklet, Section }
 
 // A table's row, whether it was read from the terminal or from the booklet. It has no empty cells.
@@ -26,11 +26,17 @@ fn amount(count: Int, round: Int) -> Text {
 pub data Made { job: Job, size: Int }
 
 // What should come of the jobs that a command asks for.
-pub data Expected { design: Design, made: List<Made>, refused: List<Job>, refusals: List<Text> }
+pub data Expected {
+  design: Design,
+  choice: Choice,
+  made: List<Made>,
+  refused: List<Job>,
+  refusals: List<Text>,
+}
 
-pub fn Expected.new(design: Design, jobs: [Job]) -> Expected {
-  var expected = Expected { design, made: [], refused: [], refusals: [] }
-  for job in jobs {
+pub fn Expected.new(design: Design, choice: Choice = Choice {}) -> Expected {
+  var expected = Expected { design, choice, made: [], refused: [], refusals: [] }
+  for job in choice.jobs_in(design) {
     match design.outcome(job) {
       :threads(size) => expected.made.push(Made { job, size })
       :offers(narrower, wider) => {
