@@ -1,46 +1,21 @@
-// These tests run the real main on a simulated machine.
-import file_details
+// These tests run the real main on a simulated machine. So do those in end_to_end/, which has a
+// file for each subject.
 import random
 import server/scenarios { CommandResult, run_command }
 import ./drawn
-import ./evenness
 import ./read_booklet
 import ./read_screen
 import ./recount { Expected, Page }
 import ./samples { design_text }
 import ./small_design { SmallDesign, piece, three_yarns, weaver, yarn }
+import ./end_to_end/helpers {
+  check_sheets_and_order, printed_order, refusal, rejected, run_drawn, saved_booklet, stripe,
+  wind_sheets,
+}
 
 // Runs the scene on a machine whose only file, d.warp, holds this text.
-fn with_file(text: Str, scene: fn()) {
+pub fn with_file(text: Str, scene: fn()) {
   scenarios.run(main, autostart: false, files: [("d.warp", text)], scene)
-}
-
-const refusal =
-  "warp: strap by Ana can't be 4 cm wide: the bands make nothing within 0 cm of that. "
-    + "The nearest workable widths are 3.8 cm (19 threads) and 4.2 cm (21 threads).\n"
-
-test "fit lists each weaver's thread count" with scenarios {
-  with_file(design_text, () => {
-    expected = """
-      Little belt
-
-      Piece  Weaver  Make  Threads    Width  Asked for
-      belt   Ana        1       15     3 cm       3 cm
-      belt   Rosa       1       25  2.94 cm       3 cm
-
-      """
-    expect run_command("fit d.warp --piece belt") == CommandResult { stdout: expected }
-  })
-}
-
-test "a refused width exits with 1, and the others are still fitted" with scenarios {
-  with_file(design_text, () => {
-    outcome = run_command("fit d.warp --weaver ana")
-    expect outcome.exit_code == 1 and outcome.stderr == refusal
-    expect outcome.stdout.contains("belt   Ana") and not outcome.stdout.contains("strap")
-    expect run_command("fit d.warp --weaver ana --piece strap")
-      == CommandResult { exit_code: 1, stderr: refusal }
-  })
 }
 
 test "a refusal is shown even if the sheets aren't read to the end" with scenarios {
@@ -51,31 +26,6 @@ test "a refusal is shown even if the sheets aren't read to the end" with scenari
     expect tool.stderr().starts_with("{refusal}warp: standard output: ")
     expect exit_code == 3
   })
-}
-
-test "an offered width can be typed back, even if it rounds to 0 cm" with scenarios {
-  fine = design_text.replace("density 5 ", "density 6000 ").replace("loom 20", "loom 10")
-  with_file(fine, () => {
-    command = "fit d.warp --weaver Ana --piece strap"
-    expect run_command(command).stderr.ends_with("workable width is 0 cm (27 threads).\n")
-    scenarios.write_file("d.warp", fine.replace("width 4 cm", "width 0 cm"))
-    retry = run_command(command)
-    expect retry.exit_code == 0 and retry.stdout.ends_with("11   0 cm       0 cm\n")
-  })
-}
-
-test "a width of 0 cm is refused like any other that's too narrow" with scenarios {
-  with_file(design_text.replace("width 3 cm", "width 0 cm"), () => {
-    expect run_command("fit d.warp --weaver Ana --piece belt") == CommandResult {
-      exit_code: 1,
-      stderr: "warp: belt by Ana can't be 0 cm wide: the bands don't shrink that far. "
-        + "The nearest workable width is 2.2 cm (11 threads).\n",
-    }
-  })
-}
-
-fn rejected(message: Str) -> CommandResult {
-  CommandResult { exit_code: 2, stderr: "warp: {message}\n" }
 }
 
 test "bad input exits with 2" with scenarios {
@@ -129,28 +79,6 @@ test "sheets prints each step and checkpoint" with scenarios {
   })
 }
 
-// What `order` prints for this table and these jobs.
-fn printed_order(
-  table: Str,
-  jobs: Str,
-  refused: Str? = none,
-  is_shelf_left_out: Bool = false,
-  title: Str = "Test",
-) -> Text {
-  var text = "{title}: yarn order\n\n{table}\n\n"
-  text.add("This is warp yarn only, with take-up and loom waste. Weft is extra.\n")
-  if is_shelf_left_out {
-    text.add("This is only part of the work, so the yarn on the shelf isn't counted.\n")
-  }
-
-  text.add("For: {jobs}.\n")
-  if refused is some(listed) {
-    text.add("NOT INCLUDED, as the width was refused: {listed}.\n")
-  }
-
-  text
-}
-
 test "order totals each color, and names the warp that it leaves out" with scenarios {
   with_file(design_text + "make 3 belt by Ana make 1 belt by Rosa make 2 strap by Ana", () => {
     // Ana winds 3 × (7 rojo + 8 añil) at 200 cm, and Rosa 7 rojo + 18 añil at 165 cm.
@@ -178,10 +106,6 @@ test "preview draws the warp in its yarns' colors" with scenarios {
     expect run_command("preview d.warp --piece belt --weaver Ana --columns 15")
       == CommandResult { stdout: "belt by Ana: 15 threads, 3 cm\n{row.repeat(5)}" }
   })
-}
-
-fn saved_booklet() -> Text {
-  scenarios.read_file("out.html") else panic("no booklet was written")
 }
 
 test "a booklet has the previews, the sheets, the order and the refusals" with scenarios {
@@ -394,65 +318,6 @@ test "a warning is shown even if the booklet goes into a closed pipe" with scena
     tool.close_output()
     expect tool.wait_for_exit(10s) == 141
     expect tool.stderr().starts_with("warp: belt by Juana does NOT read the same from both edges")
-  })
-}
-
-test "a fixed band can hold a long repeat" with scenarios {
-  design = SmallDesign {
-    pieces: [piece("belt", width: "4")],
-    warp: `warp { mirror { fixed { repeat 5 { 2 a  2 b } } } }`,
-  }
-
-  with_file(design.file(), () => {
-    expected = """
-      Test
-
-      Piece  Weaver  Make  Threads  Width  Asked for
-      belt   Juana      1       40   4 cm       4 cm
-
-      """
-    expect run_command("fit d.warp") == CommandResult { stdout: expected }
-  })
-}
-
-test "a fixed center that reads the same both ways is wound" with scenarios {
-  design = SmallDesign {
-    pieces: [piece("belt", width: "2.1")],
-    warp: `warp { mirror { 2..10 q'an } around fixed { repeat 2 { 1 b  2 a }  1 b } }`,
-  }
-
-  with_file(design.file(), () => {
-    expected = """
-      Test: belt by Juana
-      ===================
-      Wind 1 warp of 21 threads, with each thread 140 cm long.
-      At 10 threads/cm it weaves 2.1 cm wide (2.1 cm asked for).
-      Tie a counting cord at each checkpoint, every 40 threads.
-      It reads the same from both edges. The center is thread 11.
-
-      Wind  Yarn  From  To  Checkpoint
-         7  q'an     1   7
-         1  b        8   8
-         2  a        9  10
-         1  b       11  11
-         2  a       12  13
-         1  b       14  14
-         7  q'an    15  21  tie 1: 21 wound
-      -------------------------------------
-      Final count: 4 a + 3 b + 14 q'an = 21 threads.
-
-      """
-    expect run_command("sheets d.warp") == CommandResult { stdout: expected }
-  })
-}
-
-test "a fixed center that's lopsided is refused, with advice" with scenarios {
-  design = SmallDesign { warp: `warp { mirror { 2..10 q'an } around fixed { 1 b  2 a  2 b } }` }
-  with_file(design.file(), () => {
-    expect run_command("sheets d.warp") == rejected(
-      "d.warp:7:37: a center has to read the same both ways, "
-        + "so make it a stripe, a mirror, a `fixed` band that does, or a repeat of one"
-    )
   })
 }
 
@@ -972,68 +837,6 @@ test "28 stripes to 20 is too little for a warning" with scenarios {
   })
 }
 
-// The rest take drawn designs from the text of a file to what's printed, and compare that with a
-// model. To see the file for a seed that fails, put `trace(text)` in `with_file`.
-
-// Every command reports the same warnings and the same refusals.
-fn check_report(outcome: CommandResult, expected: Expected, warps: [List<Int>]) {
-  expect outcome.stderr == expected.messages(warps)
-  expect outcome.exit_code == if expected.refusals.is_empty() { 0 } else { 1 }
-}
-
-// Returns the warps that the printed sheets wind.
-fn wind_sheets(expected: Expected) -> List<List<Int>> {
-  outcome = run_command("sheets d.warp {expected.choice.options()}")
-  warps = expected.wind(read_screen.sheets(outcome.stdout))
-  check_report(outcome, expected, warps)
-  warps
-}
-
-// Returns what another command prints for those warps.
-fn run_drawn(command: Str, expected: Expected, warps: [List<Int>]) -> Text {
-  outcome = run_command("{command} d.warp {expected.choice.options()}")
-  check_report(outcome, expected, warps)
-  outcome.stdout
-}
-
-fn check_fit(design: drawn.Design) {
-  expected = Expected(design)
-  printed = run_drawn("fit", expected, wind_sheets(expected))
-  if expected.made.is_empty() {
-    expect printed == ""
-    return
-  }
-
-  lines = printed.lines()
-  expect lines[..2] == [design.title, ""]
-  expected.check_overview(read_screen.table(lines[2..]))
-}
-
-test "a drawn design's widths are fitted or refused as the model says" (seed: Int) with scenarios {
-  design = drawn.draw(seed)
-  with_file(design.file(), () => check_fit(design))
-}
-
-test "each width in a drawn design's refusals is accepted when it's typed back" (seed: Int)
-    with scenarios {
-  design = drawn.draw(seed)
-  with_file(design.file(), () => {
-    for job in design.jobs() {
-      scenarios.write_file("d.warp", drawn.Design { ..design, makes: [job] }.file())
-      for offer in read_screen.offers(run_command("fit d.warp").stderr) {
-        piece = drawn.Piece { ..job.piece, width: offer.width, tolerance: 0 }
-        retry = drawn.Design { ..design, pieces: [piece], makes: [drawn.Job { ..job, piece }] }
-        scenarios.write_file("d.warp", retry.file())
-        outcome = run_command("fit d.warp")
-        expect outcome.exit_code == 0
-        cells = read_screen.table(outcome.stdout.lines()[3..])[0].cells
-        expect cells[4] == "{drawn.decimal(offer.width)} cm"
-        if job.weaver.density <= 100_00 { expect cells[3] == "{offer.threads}" }
-      }
-    }
-  })
-}
-
 test "every command reports a drawn design's warnings and refusals when its output is lost" (
   seed: Int,
 ) with scenarios {
@@ -1050,11 +853,6 @@ test "every command reports a drawn design's warnings and refusals when its outp
     has_nothing_to_print = expected.made.is_empty() and command is "fit" | "sheets" | "preview"
     expect exit_code == if has_nothing_to_print { 1 } else { 3 }
   })
-}
-
-fn check_sheets_and_order(expected: Expected) {
-  warps = wind_sheets(expected)
-  expected.check_order(read_screen.order(run_drawn("order", expected, warps)), warps)
 }
 
 test "a drawn design's sheets wind its warps, and its order is for what they wind" (seed: Int)
@@ -1226,84 +1024,4 @@ test "a drawn design's previews blend the threads that its sheets wind" (
 
     expect run_drawn("preview --columns {columns}", expected, warps) == pictures.join("\n")
   })
-}
-
-// Returns the warps that the design's sheets wind.
-fn check_evenness(design: drawn.Design) -> List<List<Int>> {
-  expected = Expected(design)
-  warps = wind_sheets(expected)
-  for at, warp in warps { evenness.check(warp, design.warp, expected.made[at].job) }
-  warps
-}
-
-test "a drawn design's warps are the most even that have their thread counts" (seed: Int)
-    with scenarios {
-  design = drawn.draw(seed)
-  with_file(design.file(), () => { _ = check_evenness(design) })
-}
-
-fn stripe(least: Int, most: Int, color: Int) -> drawn.Band {
-  :stripe(drawn.Range { least, most }, color)
-}
-
-// This is README.md's `mirror { fixed { 12 b } repeat 2..20 { 6..60 a 4 b } }`, at 20 threads/cm.
-fn wide_ranges(width: Int) -> drawn.Design {
-  waves = drawn.Band.repeat(drawn.Range { least: 2, most: 20 }, [stripe(6, 60, 0), stripe(4, 4, 1)])
-  drawn.Design {
-    ..drawn.draw(0),
-    warp: [:mirror([:fixed([stripe(12, 12, 1)]), waves], [])],
-    is_asymmetric: false,
-    weavers: [drawn.Weaver { name: "Ana", density: 20_00, loom: 75_00, waste: 0, checkpoint: 40 }],
-    pieces: [drawn.Piece { name: "scarf", width, tolerance: 50, length: 170_00, takeup: 0 }],
-    makes: [],
-  }
-}
-
-test "the nearest count comes before evenness, so close widths can look unalike" with scenarios {
-  (width, repeats, threads) = each((22_10, 11, 15), (22_40, 4, 49))
-  design = wide_ranges(width)
-  with_file(design.file(), () => {
-    stripes = check_evenness(design)[0].chunks_by(color => color).filter(run => run[0] == 0)
-    expect stripes.map(run => Int(run.size)) == List.filled(2 * repeats, threads)
-  })
-}
-
-test "wide ranges are shared most evenly, from the narrowest warp to a full loom" with scenarios {
-  design = wide_ranges(each(3_20, 6_00, 12_03, 18_00, 24_00, 37_20, 48_00, 61_17, 73_20))
-  with_file(design.file(), () => { expect check_evenness(design).size == 1 })
-}
-
-// A drawn design seldom has many layouts of one size to choose among.
-test "a repeat and a center share the stretch most evenly, at every thread count" with scenarios {
-  waves = drawn.Band.repeat(drawn.Range { least: 1, most: 6 }, [stripe(1, 9, 0), stripe(1, 1, 1)])
-  threads = each(5..=140)
-  design = drawn.Design { ..wide_ranges(threads * 5), warp: [:mirror([waves], [stripe(1, 20, 2)])] }
-  with_file(design.file(), () => { expect check_evenness(design)[0].size == threads })
-}
-
-// The repeat begins and ends in its neighbors' yarn, so its edges can fall inside a round.
-test "in rounds too, the stretch is shared most evenly at every thread count" with scenarios {
-  waves = drawn.Band.repeat(drawn.Range { least: 1, most: 3 }, [
-    stripe(1, 4, 0),
-    stripe(2, 4, 1),
-    stripe(1, 3, 0),
-  ])
-  round = each(2..=4)
-  threads = round * each(6..=20)
-  plain = wide_ranges(threads * 5)
-  design = drawn.Design {
-    ..plain,
-    warp: [:mirror([stripe(1, 5, 0), waves], [stripe(1, 25, 0)])],
-    weavers: [drawn.Weaver { ..plain.weavers[0], round, checkpoint: 12 }],
-  }
-
-  with_file(design.file(), () => { expect check_evenness(design)[0].size == threads })
-}
-
-// Aiming one thread too low would pick a worse layout at 7 threads, and one too high at 16.
-test "the stretch aims at exactly the threads that fit in the piece's width" with scenarios {
-  waves = drawn.Band.repeat(drawn.Range { least: 1, most: 3 }, [stripe(1, 4, 0), stripe(1, 1, 1)])
-  threads = each(3..=23)
-  design = drawn.Design { ..wide_ranges(threads * 5), warp: [waves, stripe(1, 8, 2)] }
-  with_file(design.file(), () => { expect check_evenness(design)[0].size == threads })
 }
