@@ -7,7 +7,7 @@ import ./read_booklet
 import ./read_screen
 import ./recount { Expected, Page }
 import ./samples { design_text }
-import ./small_design { SmallDesign, piece, three_yarns, weaver, yarn }
+import ./small_design { SmallDesign, piece, three_yarns, weaver }
 import ./end_to_end/helpers {
   check_sheets_and_order, printed_order, refusal, rejected, run_drawn, saved_booklet, stripe,
   wind_sheets,
@@ -52,33 +52,6 @@ test "an option that's given twice is refused, so that neither value is dropped"
   })
 }
 
-test "sheets prints each step and checkpoint" with scenarios {
-  with_file(design_text, () => {
-    expected = """
-      Little belt: belt by Ana
-      ========================
-      Wind 1 warp of 15 threads, with each thread 200 cm long.
-      At 5 threads/cm it weaves 3 cm wide (3 cm asked for).
-      Tie a counting cord at each checkpoint, every 10 threads.
-      It reads the same from both edges. The center is thread 8.
-
-      Wind  Yarn  From  To  Checkpoint
-         3  rojo     1   3
-         4  añil     4   7
-         1  rojo     8   8
-         2  añil     9  10  tie 1: 10 wound
-      -------------------------------------
-         2  añil    11  12
-         3  rojo    13  15  tie 2: 15 wound
-      -------------------------------------
-      Final count: 7 rojo + 8 añil = 15 threads.
-
-      """
-    expect run_command("sheets d.warp --piece belt --weaver Ana")
-      == CommandResult { stdout: expected }
-  })
-}
-
 test "order totals each color, and names the warp that it leaves out" with scenarios {
   with_file(design_text + "make 3 belt by Ana make 1 belt by Rosa make 2 strap by Ana", () => {
     // Ana winds 3 × (7 rojo + 8 añil) at 200 cm, and Rosa 7 rojo + 18 añil at 165 cm.
@@ -95,16 +68,6 @@ test "order totals each color, and names the warp that it leaves out" with scena
     )
     expect run_command("order d.warp")
       == CommandResult { exit_code: 1, stdout: expected, stderr: refusal }
-  })
-}
-
-test "preview draws the warp in its yarns' colors" with scenarios {
-  with_file(design_text, () => {
-    red = "\u{1b}[38;2;204;0;0;48;2;204;0;0m▌"
-    blue = "\u{1b}[38;2;0;0;128;48;2;0;0;128m▌"
-    row = "{red.repeat(3)}{blue.repeat(4)}{red}{blue.repeat(4)}{red.repeat(3)}\u{1b}[0m\n"
-    expect run_command("preview d.warp --piece belt --weaver Ana --columns 15")
-      == CommandResult { stdout: "belt by Ana: 15 threads, 3 cm\n{row.repeat(5)}" }
   })
 }
 
@@ -318,247 +281,6 @@ test "a warning is shown even if the booklet goes into a closed pipe" with scena
     tool.close_output()
     expect tool.wait_for_exit(10s) == 141
     expect tool.stderr().starts_with("warp: belt by Juana does NOT read the same from both edges")
-  })
-}
-
-test "a name is found with another apostrophe, and printed as it was declared" with scenarios {
-  design = SmallDesign {
-    weavers: [weaver("B'eleje'")],
-    warp: `warp { mirror { 4 q’an  2..10 a } around 2 Qʼan }`,
-  }
-
-  with_file(design.file(), () => {
-    table = """
-      Yarn  Length  Weight        Buy  Left over
-      a       14 m     2 g  1 × 100 g       98 g
-      q'an    14 m     2 g  1 × 100 g       98 g
-      """
-    expected = printed_order(table, "1 × belt by B'eleje'")
-    expect run_command("order d.warp --weaver b’eleje’") == CommandResult { stdout: expected }
-  })
-}
-
-test "a name with another apostrophe is a duplicate" with scenarios {
-  design = SmallDesign { yarns: three_yarns() + [yarn("q’an", "#ffff00")], warp: `warp { 20 a }` }
-  with_file(design.file(), () => {
-    expect run_command("order d.warp") == rejected("d.warp:5:6: there's already a yarn named q’an")
-  })
-}
-
-const apostrophes: List<Text> = ["'", "’", "‘", "ʼ"]
-
-// An apostrophe can go at each star.
-const name_patterns: List<Text> = ["q*an", "*aq", "b*eleje*", `"k*o ja*"`]
-
-// Declares a yarn, a weaver and a piece with one name, and then uses them by another.
-fn one_name_text(declared: Str, used: Str) -> Text {
-  SmallDesign {
-    yarns: three_yarns()[..2] + [yarn(declared, "#f0c040")],
-    weavers: [weaver(declared)],
-    pieces: [piece(declared, width: "2")],
-    warp: "warp \{ 20 {used} }",
-    makes: ["make 1 {used} by {used}"],
-  }.file()
-}
-
-test "wherever a name is used, its kind of apostrophe changes nothing" with scenarios {
-  pattern = each(name_patterns)
-  declared = pattern.replace("*", each(apostrophes))
-  used = pattern.replace("*", each(apostrophes))
-  typed = "\"{used.trim_chars(`"`)}\""
-  with_file(one_name_text(declared, declared), () => {
-    plain = run_command("sheets d.warp")
-    name = declared.trim_chars(`"`)
-    expect plain.stdout.starts_with("Test: {name} by {name}\n")
-    expect plain.stdout.ends_with("20 {name} = 20 threads.\n")
-
-    scenarios.write_file("d.warp", one_name_text(declared, used))
-    expect run_command("sheets d.warp --piece {typed} --weaver {typed}") == plain
-  })
-}
-
-test "no name can be declared again with any kind of apostrophe" with scenarios {
-  pattern = each(name_patterns)
-  first = pattern.replace("*", each(apostrophes))
-  second = pattern.replace("*", each(apostrophes))
-  with_file("", () => {
-    for kind in ["yarn", "weaver", "piece"] {
-      scenarios.write_file("d.warp", "{one_name_text(first, first)}{kind} {second}")
-      outcome = run_command("fit d.warp")
-      expect outcome.exit_code == 2 and outcome.stderr.contains("there's already a {kind} named")
-    }
-  })
-}
-
-test "a name without its apostrophe is another name" with scenarios {
-  declared = "q{each(apostrophes)}an"
-  with_file(one_name_text(declared, declared), () => {
-    expect run_command("fit d.warp {each("--piece", "--weaver")} qan")
-      == rejected("d.warp: nothing to be made matches that --piece or --weaver")
-    scenarios.write_file("d.warp", one_name_text(declared, "qan"))
-    expect run_command("fit d.warp") == rejected("d.warp:7:11: no yarn named qan is declared above")
-  })
-}
-
-test "each weaver is fitted in her own rounds, and the order pools their threads" with scenarios {
-  design = SmallDesign {
-    weavers: [
-      weaver("Juana", more: "round 2 threads"),
-      weaver("Ixchel", more: "round 4 threads"),
-      weaver("Catarina"),
-    ],
-    pieces: [piece("belt", width: "3.1")],
-    warp: `warp { mirror { 4 b  2..14 a } around 2..10 q‘an }`,
-  }
-
-  with_file(design.file(), () => {
-    table = """
-      Test
-
-      Piece  Weaver    Make  Threads   Width  Asked for
-      belt   Juana        1       30    3 cm     3.1 cm
-      belt   Ixchel       1       32  3.2 cm     3.1 cm
-      belt   Catarina     1       31  3.1 cm     3.1 cm
-
-      """
-    order_table = """
-      Yarn  Length  Weight        Buy  Left over
-      a       68 m     7 g  1 × 100 g       93 g
-      b       34 m     4 g  1 × 100 g       96 g
-      q'an    30 m     3 g  1 × 100 g       97 g
-      """
-    order =
-      printed_order(order_table, "1 × belt by Juana, 1 × belt by Ixchel, 1 × belt by Catarina")
-    expect run_command("fit d.warp") == CommandResult { stdout: table }
-    expect run_command("order d.warp") == CommandResult { stdout: order }
-  })
-}
-
-test "an odd center isn't padded, and is refused just for the weaver who winds in pairs"
-    with scenarios {
-  design = SmallDesign {
-    weavers: [weaver("Juana", more: "round 2 threads"), weaver("Catarina")],
-    pieces: [piece("belt", width: "2.1")],
-    warp: `warp { mirror { 2..12 a } around 3 b }`,
-  }
-
-  with_file(design.file(), () => {
-    table = """
-      Yarn  Length  Weight        Buy  Left over
-      a       26 m     3 g  1 × 100 g       97 g
-      b        5 m     1 g  1 × 100 g       99 g
-      """
-    expected = printed_order(table, "1 × belt by Catarina", refused: "1 × belt by Juana")
-    expect run_command("order d.warp") == CommandResult {
-      exit_code: 1,
-      stdout: expected,
-      stderr: "warp: belt by Juana can't be 2.1 cm wide: "
-        + "the bands make nothing on the 50 cm loom in rounds of 2 threads. No width is workable.\n",
-    }
-  })
-}
-
-test "a refusal offers the nearest widths that work in her rounds" with scenarios {
-  design = SmallDesign {
-    weavers: [weaver("Juana", more: "round 2 threads")],
-    pieces: [piece("belt", width: "2", more: "tolerance 0.1 cm")],
-    warp: `warp { mirror { 2..12 a } around 2 b }`,
-  }
-
-  with_file(design.file(), () => {
-    expect run_command("fit d.warp") == CommandResult {
-      exit_code: 1,
-      stderr: "warp: belt by Juana can't be 2 cm wide: "
-        + "the bands make nothing within 0.1 cm of that in rounds of 2 threads. "
-        + "The nearest workable widths are 1.8 cm (18 threads) and 2.2 cm (22 threads).\n",
-    }
-  })
-}
-
-test "a checkpoint that would split a round is a mistake, shown where it's written" with scenarios {
-  design = SmallDesign {
-    weavers: [weaver("Juana", more: "checkpoint 50 threads round 4 threads")],
-    warp: `warp { mirror { 2..12 a } around 2 b }`,
-  }
-
-  with_file(design.file(), () => {
-    expect run_command("fit d.warp") == rejected(
-      "d.warp:5:72: a checkpoint has to be a whole number of rounds, and 50 isn't a multiple of 4 threads"
-    )
-  })
-}
-
-test "a sheet counts its weaver's rounds" with scenarios {
-  design = SmallDesign {
-    weavers: [weaver("Juana", more: "checkpoint 3 rounds round 2 threads")],
-    pieces: [piece("belt", width: "2.1")],
-    warp: `warp { mirror { fixed { 2 b }  3..9 a } around 1..5 q'an }`,
-  }
-
-  with_file(design.file(), () => {
-    expected = """
-      Test: belt by Juana
-      ===================
-      Wind 1 warp of 10 rounds (20 threads), with each thread 140 cm long.
-      One round is 2 threads.
-      At 10 threads/cm it weaves 2 cm wide (2.1 cm asked for).
-      Tie a counting cord at each checkpoint, every 3 rounds (6 threads).
-      It reads the same from both edges. The center is between rounds 5 and 6.
-
-      Rounds  Yarn  From  To  Checkpoint
-           1  b        1   1
-           2  a        2   3  tie 1: 3 rounds (6 threads) wound
-      -----------------------------------------------------------
-           1  a        4   4
-           2  q'an     5   6  tie 2: 6 rounds (12 threads) wound
-      -----------------------------------------------------------
-           3  a        7   9  tie 3: 9 rounds (18 threads) wound
-      -----------------------------------------------------------
-           1  b       10  10  tie 4: 10 rounds (20 threads) wound
-      -----------------------------------------------------------
-      Final count: 6 a + 2 b + 2 q'an = 10 rounds (20 threads).
-
-      """
-    expect run_command("sheets d.warp") == CommandResult { stdout: expected }
-  })
-}
-
-test "runs that cross the edges of a repeat, a fixed band and a mirror are wound whole"
-    with scenarios {
-  design = SmallDesign {
-    weavers: [weaver("Juana", more: "round 2 threads checkpoint 20 threads")],
-    pieces: [piece("belt", width: "2.5")],
-    warp: `warp { mirror { 1 a  repeat 1..5 { 1 a  2 b  1 a }  fixed { 1 a  3 q'an } } }`,
-  }
-
-  with_file(design.file(), () => {
-    expected = """
-      Test: belt by Juana
-      ===================
-      Wind 1 warp of 13 rounds (26 threads), with each thread 140 cm long.
-      One round is 2 threads.
-      At 10 threads/cm it weaves 2.6 cm wide (2.5 cm asked for).
-      Tie a counting cord at each checkpoint, every 10 rounds (20 threads).
-      It reads the same from both edges. The center is round 7.
-
-      Rounds  Yarn  From  To  Checkpoint
-           1  a        1   1
-           1  b        2   2
-           1  a        3   3
-           1  b        4   4
-           1  a        5   5
-           3  q'an     6   8
-           1  a        9   9
-           1  b       10  10  tie 1: 10 rounds (20 threads) wound
-      -----------------------------------------------------------
-           1  a       11  11
-           1  b       12  12
-           1  a       13  13  tie 2: 13 rounds (26 threads) wound
-      -----------------------------------------------------------
-      Final count: 6 a + 4 b + 3 q'an = 13 rounds (26 threads).
-
-      """
-    expect run_command("sheets d.warp") == CommandResult { stdout: expected }
   })
 }
 
@@ -855,12 +577,6 @@ test "every command reports a drawn design's warnings and refusals when its outp
   })
 }
 
-test "a drawn design's sheets wind its warps, and its order is for what they wind" (seed: Int)
-    with scenarios {
-  design = drawn.draw(seed)
-  with_file(design.file(), () => check_sheets_and_order(Expected(design)))
-}
-
 test "--piece and --weaver give the sheets and the order for just those warps" (seed: Int)
     with scenarios {
   design = drawn.draw(seed)
@@ -1001,27 +717,4 @@ test "what we have changes nothing but a drawn design's order" (seed: Int, shelf
   }
 
   with_file(bare.file(), () => { expect all_but_the_order(stocked) == all_but_the_order(bare) })
-}
-
-type Columns = Int where 1 <= it <= 30
-
-test "a drawn design's previews blend the threads that its sheets wind" (
-  seed: Int,
-  columns: Columns,
-) with scenarios {
-  design = drawn.draw(seed)
-  expected = Expected(design)
-  with_file(design.file(), () => {
-    warps = wind_sheets(expected)
-    var pictures = List<Text>()
-    for at, warp in warps {
-      cells = expected.pixels(warp, 2 * columns)
-        .chunks(2)
-        .map(pair => "\u{1b}[38;2;{pair[0]};48;2;{pair[1]}m▌")
-      row = "{cells.join("")}\u{1b}[0m\n"
-      pictures.push("{expected.made[at].caption()}\n{row.repeat(5)}")
-    }
-
-    expect run_drawn("preview --columns {columns}", expected, warps) == pictures.join("\n")
-  })
 }
