@@ -4,7 +4,9 @@ import server/scenarios { run_command }
 import ./drawn
 import ./recount { Expected }
 import ./samples { design_text }
-import ./end_to_end/helpers { check_sheets_and_order, refusal, rejected, wind_sheets }
+import ./end_to_end/helpers {
+  belts_and_straps, check_sheets_and_order, refusal, rejected, wind_sheets,
+}
 
 // Runs the scene on a machine whose only file, d.warp, holds this text.
 pub fn with_file(text: Str, scene: fn()) {
@@ -20,6 +22,20 @@ test "bad input exits with 2" with scenarios {
     expect run_command("fit d.warp --weaver Eva")
       == rejected("d.warp: nothing to be made matches that --piece or --weaver")
     expect run_command("fit").exit_code == 2
+  })
+}
+
+test "a mistake in the file is given with its line and column" with scenarios {
+  with_file(belts_and_straps.file().replace("15%", "12.5%"), () => {
+    expect run_command("fit d.warp")
+      == rejected("d.warp:7:46: expected a whole percentage from 0% to 100%")
+  })
+}
+
+test "a piece and a weaver that no `make` line pairs choose nothing" with scenarios {
+  with_file(belts_and_straps.file(), () => {
+    expect run_command("fit d.warp --piece strap --weaver Ana")
+      == rejected("d.warp: nothing to be made matches that --piece or --weaver")
   })
 }
 

@@ -5,7 +5,7 @@ import /src/main { with_file }
 import /src/read_booklet
 import /src/recount { Expected }
 import /src/samples { design_text }
-import ./helpers { refusal, run_drawn, saved_booklet, wind_sheets }
+import ./helpers { belts_and_straps, loom_refusal, refusal, run_drawn, saved_booklet, wind_sheets }
 
 test "a booklet has the previews, the sheets, the order and the refusals" with scenarios {
   with_file(design_text, () => {
@@ -17,6 +17,19 @@ test "a booklet has the previews, the sheets, the order and the refusals" with s
     expect not page.contains("<h2>Little belt: strap")
     expect page.contains("2 × 10 g") and page.contains("NOT INCLUDED")
     expect page.contains("3.8 cm (19 threads) and 4.2 cm (21 threads)")
+  })
+}
+
+const whole_booklet: [u8] = embed "golden/whole_booklet.html"
+const juanas_booklet: [u8] = embed "golden/juanas_booklet.html"
+
+test "a booklet is just as expected, and so is a shorter one that replaces it" with scenarios {
+  with_file(belts_and_straps.file(), () => {
+    expect run_command("booklet d.warp --out out.html")
+      == CommandResult { exit_code: 1, stderr: loom_refusal }
+    expect saved_booklet().bytes == whole_booklet
+    expect run_command("booklet d.warp --weaver Juana --out out.html") == CommandResult {}
+    expect saved_booklet().bytes == juanas_booklet
   })
 }
 

@@ -6,14 +6,28 @@ import server/scenarios { CommandResult, run_command }
 import /src/drawn
 import /src/read_screen
 import /src/recount { Expected }
+import /src/small_design { SmallDesign, piece, weaver, yarn }
 
 pub fn rejected(message: Str) -> CommandResult {
   CommandResult { exit_code: 2, stderr: "warp: {message}\n" }
 }
 
+// What's said of the one job in `samples.design_text` that can't be made.
 pub const refusal =
   "warp: strap by Ana can't be 4 cm wide: the bands make nothing within 0 cm of that. "
     + "The nearest workable widths are 3.8 cm (19 threads) and 4.2 cm (21 threads).\n"
+
+// Juana's two jobs fit, and Ana's is refused.
+pub const belts_and_straps = SmallDesign {
+  yarns: [yarn("a", "#ff0000"), yarn("b", "#0000ff", more: "have 50 g")],
+  weavers: [weaver("Juana", more: "checkpoint 10 threads"), weaver("Ana", loom: "1")],
+  pieces: [piece("belt", width: "2"), piece("strap", width: "1", length: "50", takeup: "15")],
+  warp: `warp { mirror { 2..10 a } around 4 b }`,
+  makes: ["make 1 belt by Juana", "make 3 strap by Juana", "make 2 belt by Ana"],
+}
+
+pub const loom_refusal = "warp: belt by Ana can't be 2 cm wide: that's wider than the 1 cm loom. "
+  + "The nearest workable width is 1 cm (10 threads).\n"
 
 // What `order` prints for this table and these jobs.
 pub fn printed_order(

@@ -8,7 +8,9 @@ import /src/read_screen
 import /src/recount { Expected, Page }
 import /src/samples { design_text }
 import /src/small_design { SmallDesign, piece, three_yarns, weaver }
-import ./helpers { printed_order, refusal, rejected, saved_booklet, wind_sheets }
+import ./helpers {
+  belts_and_straps, loom_refusal, printed_order, refusal, rejected, saved_booklet, wind_sheets,
+}
 
 test "order totals each color, and names the warp that it leaves out" with scenarios {
   with_file(design_text + "make 3 belt by Ana make 1 belt by Rosa make 2 strap by Ana", () => {
@@ -190,6 +192,20 @@ test "a job that's left out makes an order partial, even if it would be refused"
 
   with_file(design.file(), () => {
     expect run_command("order d.warp --piece scarf") == CommandResult { stdout: all_bought() }
+  })
+}
+
+test "a partial order speaks of the shelf, and then of the jobs in it and refused" with scenarios {
+  with_file(belts_and_straps.file(), () => {
+    table = """
+      Yarn  Length  Weight        Buy  Left over
+      a       23 m     3 g  1 × 100 g       97 g
+      b        6 m     1 g  1 × 100 g       99 g
+      """
+    expected =
+      printed_order(table, "1 × belt by Juana", refused: "2 × belt by Ana", is_shelf_left_out: true)
+    expect run_command("order d.warp --piece belt")
+      == CommandResult { exit_code: 1, stdout: expected, stderr: loom_refusal }
   })
 }
 

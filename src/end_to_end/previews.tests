@@ -4,7 +4,7 @@ import /src/drawn
 import /src/main { with_file }
 import /src/recount { Expected }
 import /src/samples { design_text }
-import ./helpers { run_drawn, wind_sheets }
+import ./helpers { belts_and_straps, run_drawn, wind_sheets }
 
 test "preview draws the warp in its yarns' colors" with scenarios {
   with_file(design_text, () => {
@@ -13,6 +13,14 @@ test "preview draws the warp in its yarns' colors" with scenarios {
     row = "{red.repeat(3)}{blue.repeat(4)}{red}{blue.repeat(4)}{red.repeat(3)}\u{1b}[0m\n"
     expect run_command("preview d.warp --piece belt --weaver Ana --columns 15")
       == CommandResult { stdout: "belt by Ana: 15 threads, 3 cm\n{row.repeat(5)}" }
+  })
+}
+
+test "a narrow preview blends the threads under each half of a column" with scenarios {
+  with_file(belts_and_straps.file(), () => {
+    row = "\u{1b}[38;2;255;0;0;48;2;153;0;102m▌\u{1b}[38;2;153;0;102;48;2;255;0;0m▌\u{1b}[0m\n"
+    expect run_command("preview d.warp --piece belt --weaver Juana --columns 2")
+      == CommandResult { stdout: "belt by Juana: 20 threads, 2 cm\n{row.repeat(5)}" }
   })
 }
 

@@ -4,14 +4,15 @@ import io
 import server/scenarios { CommandResult, run_command }
 import /src/main { with_file }
 import /src/samples { design_text }
-import ./helpers { refusal, rejected, saved_booklet }
+import ./helpers { belts_and_straps, refusal, rejected, saved_booklet }
 
 test "a booklet never replaces its design, and one that can't be saved exits with 3"
     with scenarios {
-  with_file(design_text, () => {
+  text: Text = each(design_text, belts_and_straps.file())
+  with_file(text, () => {
     expect run_command("booklet d.warp --out ./d.warp")
       == rejected("--out would overwrite the design")
-    expect scenarios.read_file("d.warp") == design_text
+    expect scenarios.read_file("d.warp") == text
     expect run_command("booklet d.warp --out lost/out.html").exit_code == 3
   })
 }
