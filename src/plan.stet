@@ -2,7 +2,7 @@
 import ./bands { Color }
 import ./design { Design, Job, Yarn }
 import ./fitting { Refusal, Warp, can_make }
-import ./order
+import ./order { Order }
 import ./tokens
 
 // Every command prints from this, and no other module can build or change one.
@@ -13,19 +13,19 @@ pub type Plan {
   pub readonly is_partial: Bool,  // whether it leaves out any of the file's jobs
   pub readonly warps: List<Warp>,
   pub readonly refusals: List<Refusal>,
-  pub readonly order: List<order.Line>,
+  pub readonly order: Order,
 }
-  claim order.is_order_for(@order, @warps, if @is_partial { without_shelf(@yarns) } else { @yarns })
+  claim order.is_order_for(@order, @warps, @yarns, @is_partial)
   // An order for part of the work is enough even if other orders use up the shelf.
   claim if @is_partial {
-    every color, line in @order {
+    every color, line in @order.lines {
       order.cm_needed(@warps, color) * 10
         <= line.cones * @yarns[color].cone_grams * @yarns[color].meters_per_kg
     }
   }
   // No thread has a color that the order leaves out.
   claim every warp in @warps {
-    every color in warp.threads { color < @order.size }
+    every color in warp.threads { color < @order.lines.size }
   }
 
 // A thread, counted from 1, that has one color from the left edge and another from the right.
@@ -60,14 +60,6 @@ pub fn is_selected(job: Job, piece: Text?, weaver: Text?) -> Bool {
 fn matches(name: Str, wanted: Text?) -> Bool {
   typed = wanted else return true
   tokens.name_key(typed) == tokens.name_key(name)
-}
-
-fn without_shelf(yarns: [Yarn]) -> List<Yarn> {
-  claim result.size == yarns.size and every color, bare in result {
-    bare.shelf_grams == 0 and Yarn { ..bare, shelf_grams: yarns[color].shelf_grams } == yarns[color]
-  }
-
-  yarns.map(yarn => Yarn { ..yarn, shelf_grams: 0 })
 }
 
 // What these jobs would take if each filled its loom.
@@ -129,7 +121,6 @@ pub fn Plan.new(design: Design, jobs: [Job]) -> Plan {
     }
   }
 
-  // The file doesn't say whose the shelf is, so only an order for all of the work may use it.
   is_partial = jobs != design.jobs
   Plan {
     title: design.title,
@@ -138,6 +129,6 @@ pub fn Plan.new(design: Design, jobs: [Job]) -> Plan {
     is_partial,
     warps,
     refusals,
-    order: order.lines(warps, if is_partial { without_shelf(design.yarns) } else { design.yarns }),
+    order: Order(warps, design.yarns, is_partial),
   }
 }

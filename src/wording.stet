@@ -13,13 +13,6 @@ pub data Table { headings: List<Text>, alignments: List<Align>, rows: List<Row> 
 // On paper, a row that's about one yarn has a swatch of its color.
 pub data Row { cells: List<Text>, color: Color? = none, ends_group: Bool = false }
 
-fn Table.remove_column(edit self, heading: Text) {
-  at = @headings.find(heading) else panic("the table has this column")
-  _ = @headings.remove(at)
-  _ = @alignments.remove(at)
-  for edit row in @rows { _ = row.cells.remove(at) }
-}
-
 pub fn cm(length: Cm) -> Text { "{length.text().without_trailing_zeros()} cm" }
 
 pub fn threads(count: Int) -> Text { count.with_noun("thread", "threads") }
@@ -146,37 +139,24 @@ pub fn final_count(warp: Warp, yarns: [Yarn]) -> Text {
 }
 
 pub fn order(plan: Plan) -> Table {
-  used = plan.order.filter(line => line.cm > 0)
-  var table = Table {
-    headings: ["Yarn", "Length", "Weight", "Have", "Buy", "Left over"],
-    alignments: [:left, :right, :right, :right, :right, :right],
-    rows: used.map(line => order_row(line, plan.yarns[line.color])),
+  shows_have = plan.order.shelf is :counted
+  var headings: List<Text> = ["Yarn", "Length", "Weight"]
+  if shows_have { headings.push("Have") }
+  headings += ["Buy", "Left over"]
+  used = plan.order.lines.filter(line => line.cm > 0)
+  Table {
+    headings,
+    alignments: [Align.left] + List.filled(headings.size - 1, Align.right),
+    rows: used.map(line => order_row(line, plan.yarns[line.color], shows_have)),
   }
-
-  if plan.is_partial or not has_a_used_yarn_on_shelf(plan) { table.remove_column("Have") }
-  table
 }
 
-fn has_a_used_yarn_on_shelf(plan: Plan) -> Bool {
-  plan.order.any(line => line.cm > 0 and plan.yarns[line.color].shelf_grams > 0)
-}
-
-fn order_row(line: Line, yarn: Yarn) -> Row {
-  Row {
-    cells: [
-      yarn.name,
-      "{line.meters.with_commas()} m",
-      grams(line.grams),
-      grams(yarn.shelf_grams),
-      if line.cones == 0 {
-        "none"
-      } else {
-        "{line.cones.with_commas()} × {grams(yarn.cone_grams)}"
-      },
-      grams(line.spare_grams),
-    ],
-    color: line.color,
-  }
+fn order_row(line: Line, yarn: Yarn, shows_have: Bool) -> Row {
+  var cells: List<Text> = [yarn.name, "{line.meters.with_commas()} m", grams(line.grams)]
+  if shows_have { cells.push(grams(line.have_grams)) }
+  cones = "{line.cones.with_commas()} × {grams(yarn.cone_grams)}"
+  cells += [if line.cones == 0 { "none" } else { cones }, grams(line.spare_grams)]
+  Row { cells, color: line.color }
 }
 
 fn grams(weight: Int) -> Text { "{weight.with_commas()} g" }
@@ -184,7 +164,7 @@ fn grams(weight: Int) -> Text { "{weight.with_commas()} g" }
 // An order may go to the shop by itself, so it says what it does and doesn't cover.
 pub fn order_notes(plan: Plan) -> List<Text> {
   var notes: List<Text> = ["This is warp yarn only, with take-up and loom waste. Weft is extra."]
-  if plan.is_partial and has_a_used_yarn_on_shelf(plan) {
+  if plan.order.shelf is :left_out {
     notes.push("This is only part of the work, so the yarn on the shelf isn't counted.")
   }
 
