@@ -8,6 +8,7 @@ import ./booklet
 import ./design_file
 import ./plan { Plan, is_selected }
 import ./screen
+import ./warnings
 import ./wording
 
 // Fits a stripe design to each piece's width, at each weaver's thread density.
@@ -115,7 +116,7 @@ fn run(options: Options) -> u8 {
   }
 
   plan = read_plan(file, options)
-  var messages = wording.warnings(plan)
+  var messages = warnings.messages(plan)
 
   // Saving a booklet into a closed pipe ends the program at once, so its warnings can't wait.
   if options.command is :booklet(_, _) {

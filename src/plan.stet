@@ -1,5 +1,5 @@
 // The jobs that were asked for, each fitted or refused.
-import ./bands { Color }
+import ./bands
 import ./design { Design, Job, Yarn }
 import ./fitting { Refusal, Warp, can_make }
 import ./order { Order }
@@ -27,30 +27,6 @@ pub type Plan {
   claim every warp in @warps {
     every color in warp.threads { color < @order.lines.size }
   }
-
-// A thread, counted from 1, that has one color from the left edge and another from the right.
-pub data Mismatch { thread: Size, from_left: Color, from_right: Color }
-
-// Returns the first mismatch in a warp that's lopsided, unless the design says that that's meant.
-pub fn Plan.mismatch_to_warn_of(self, warp: Warp) -> Mismatch? {
-  spec backward = warp.threads.reversed()
-  claim (result is none) == (@is_asymmetric or warp.threads == backward)
-  claim if result is some(Mismatch { thread, from_left, from_right }) {
-    1 <= thread <= warp.threads.size
-      and from_left == warp.threads[thread - 1]
-      and from_right == backward[thread - 1]
-      and from_left != from_right
-      and warp.threads[..thread - 1] == backward[..thread - 1]
-  }
-
-  if @is_asymmetric { return none }
-  for at, from_left in warp.threads {
-    from_right = warp.threads[warp.threads.size - 1 - at]
-    if from_left != from_right { return Mismatch { thread: at + 1, from_left, from_right } }
-  }
-
-  none
-}
 
 // A name that's left out matches every job.
 pub fn is_selected(job: Job, piece: Text?, weaver: Text?) -> Bool {

@@ -200,22 +200,22 @@ pub fn Expected.messages(self, warps: [List<Int>]) -> Text {
     text.add("warp: {job.label()} {words} If that's meant, write `warp asymmetric`.\n")
   }
 
-  for line in @stripe_warnings(warps) + @refusals { text.add("warp: {line}\n") }
+  for line in @run_count_warnings(warps) + @refusals { text.add("warp: {line}\n") }
   text
 }
 
-fn stripes_in(warp: [Int]) -> Int {
-  var stripes = 1
+fn runs_in(warp: [Int]) -> Int {
+  var runs = 1
   for at in 1..warp.size {
-    if warp[at] != warp[at - 1] { stripes += 1 }
+    if warp[at] != warp[at - 1] { runs += 1 }
   }
 
-  stripes
+  runs
 }
 
-// From each piece's first warp, looks through the later ones for more stripes and for fewer.
-fn Expected.stripe_warnings(self, warps: [List<Int>]) -> List<Text> {
-  counts = warps.map(warp => stripes_in(warp))
+// From each piece's first warp, looks through the later ones for more runs and for fewer.
+fn Expected.run_count_warnings(self, warps: [List<Int>]) -> List<Text> {
+  counts = warps.map(warp => runs_in(warp))
   var lines = List<Text>()
   for first, Made { job, .. } in @made {
     if @made[..first].any(earlier => earlier.job.piece == job.piece) { continue }

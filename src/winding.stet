@@ -1,5 +1,6 @@
 // Turns a warp's threads into the steps of a winding sheet, which count its weaver's rounds.
 import ./bands { Color, Count }
+import ./design { Weaver }
 import ./fitting { Warp }
 import ./rounds { is_whole_rounds }
 
@@ -9,6 +10,11 @@ pub data Step {
   count: Size,
   total: Size,        // the rounds wound once this step is done
   checkpoint: Size?,  // the number of the checkpoint that comes right after it
+}
+
+// What a weaver's sheet counts. A round of one thread is just called a thread.
+pub fn unit(weaver: Weaver) -> Text {
+  if weaver.round == 1 { "thread" } else { "round" }
 }
 
 // Returns the color of each round.

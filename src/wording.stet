@@ -4,8 +4,8 @@ import ./bands { Color }
 import ./design { Cm, Job, Weaver, Yarn }
 import ./fitting { Refusal, Warp }
 import ./order { Line }
-import ./plan { Mismatch, Plan }
-import ./stripes { Contrast }
+import ./plan { Plan }
+import ./warnings
 import ./winding
 
 pub data Table { headings: List<Text>, alignments: List<Align>, rows: List<Row> }
@@ -39,11 +39,6 @@ pub fn caption(warp: Warp) -> Text {
   "{warp.job.label()}: {threads(size)}, {cm(warp.job.weaver.width_of(size))}"
 }
 
-// What a weaver's sheet counts. A round of one thread is just called a thread.
-fn unit(weaver: Weaver) -> Text {
-  if weaver.round == 1 { "thread" } else { "round" }
-}
-
 fn rounds_and_threads(count: Int, weaver: Weaver) -> Text {
   if weaver.round == 1 { return threads(count) }
   "{count.with_noun("round", "rounds")} ({threads(count * weaver.round)})"
@@ -65,40 +60,16 @@ pub fn instructions(warp: Warp, plan: Plan) -> List<Text> {
   if warp.threads == warp.threads.reversed() {
     half = size / 2
     center = if size % 2 == 0 {
-      "between {unit(weaver)}s {half} and {half + 1}"
+      "between {winding.unit(weaver)}s {half} and {half + 1}"
     } else {
-      "{unit(weaver)} {half + 1}"
+      "{winding.unit(weaver)} {half + 1}"
     }
 
     lines.push("It reads the same from both edges. The center is {center}.")
   }
 
-  if lopsidedness(warp, plan) is some(words) { lines.push("It {words}") }
+  if warnings.describe_lopsidedness(warp, plan) is some(words) { lines.push("It {words}") }
   lines
-}
-
-// Returns a line for each warp that's lopsided by mistake, and then for each piece whose warps
-// don't match.
-pub fn warnings(plan: Plan) -> List<Text> {
-  lopsided = plan.warps.filter_map(warp => {
-    words = try lopsidedness(warp, plan)
-    "{warp.job.label()} {words} If that's meant, write `warp asymmetric`."
-  })
-
-  lopsided + stripes.contrasts(plan.warps).map(contrast => contrast_warning(contrast))
-}
-
-fn contrast_warning(contrast: Contrast) -> Text {
-  Contrast { most, fewest } = contrast
-  "{most.label} has {most.stripes.with_commas()} stripes, but {fewest.label} has "
-    + "{fewest.stripes.with_commas()}. Compare their previews before you wind."
-}
-
-fn lopsidedness(warp: Warp, plan: Plan) -> Text? {
-  Mismatch { thread, from_left, from_right } = try plan.mismatch_to_warn_of(warp)
-  place = "{unit(warp.job.weaver)} {thread.ceil_div(warp.job.weaver.round)}"
-  "does NOT read the same from both edges: {place} is {plan.yarns[from_left].name} "
-    + "from the left and {plan.yarns[from_right].name} from the right."
 }
 
 pub fn steps(warp: Warp, yarns: [Yarn]) -> Table {

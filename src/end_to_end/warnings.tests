@@ -1,4 +1,4 @@
-// The warning of a lopsided warp, and the warning of a piece whose warps differ in their stripes.
+// The warning of a lopsided warp, and the warning of a gap in a piece's run counts.
 import random
 import server/scenarios { CommandResult, run_command }
 import /src/drawn
@@ -8,7 +8,7 @@ import /src/recount { Expected }
 import /src/small_design { SmallDesign, piece, weaver }
 import ./helpers { printed_order, run_drawn, saved_booklet, stripe, wind_sheets }
 
-const uneven_sheet = """
+const lopsided_sheet = """
   Test: belt by Juana
   ===================
   Wind 1 warp of 20 threads, with each thread 140 cm long.
@@ -29,7 +29,7 @@ test "a warp whose like ranges come out unlike is said to be lopsided" with scen
   design = SmallDesign { warp: `warp { 2..10 a  3 b  2..10 a }` }
   with_file(design.file(), () => {
     expect run_command("sheets d.warp") == CommandResult {
-      stdout: uneven_sheet,
+      stdout: lopsided_sheet,
       stderr: "warp: belt by Juana does NOT read the same from both edges: thread 9 is b from the "
         + "left and a from the right. If that's meant, write `warp asymmetric`.\n",
     }
@@ -92,7 +92,7 @@ test "a lopsided warp's warning names the first round that differs" with scenari
 test "a warp that's meant to be lopsided gets no warning" with scenarios {
   design = SmallDesign { warp: `warp asymmetric { 2..10 a  3 b  2..10 a }` }
   with_file(design.file(), () => {
-    lines = uneven_sheet.lines().filter(line => not line.starts_with("It does NOT"))
+    lines = lopsided_sheet.lines().filter(line => not line.starts_with("It does NOT"))
     expect run_command("sheets d.warp") == CommandResult { stdout: "{lines.join("\n")}\n" }
   })
 }
@@ -108,7 +108,7 @@ test "a warning is shown even if the booklet goes into a closed pipe" with scena
   })
 }
 
-fn unlike(most: Str, fewest: Str) -> Text {
+fn run_count_warning(most: Str, fewest: Str) -> Text {
   "warp: {most} stripes, but {fewest}. Compare their previews before you wind.\n"
 }
 
@@ -155,7 +155,7 @@ test "half as many stripes again is enough, even if asymmetric, and a tie goes t
   with_file(design.file(), () => {
     expect run_command("fit d.warp") == CommandResult {
       stdout: table,
-      stderr: unlike("belt by Juana has 6", "belt by Ixchel has 4"),
+      stderr: run_count_warning("belt by Juana has 6", "belt by Ixchel has 4"),
     }
   })
 }
@@ -174,7 +174,7 @@ test "28 stripes to 20 is too little for a warning" with scenarios {
 
 // A drawn design's weavers seldom differ enough for a warning. These weavers often do, or tie, and
 // some of their jobs are refused. The jobs come in any order.
-fn draw_unlike_weavers(seed: Int) -> drawn.Design {
+fn draw_run_count_gaps(seed: Int) -> drawn.Design {
   var design = drawn.draw(seed), rng = random.new(seed)
   waves = drawn.Band.repeat(drawn.Range { least: 1, most: 12 }, [stripe(1, 2, 0), stripe(1, 1, 1)])
   design.warp = [stripe(1, 1, rng.below(3)), waves]
@@ -202,7 +202,7 @@ fn draw_unlike_weavers(seed: Int) -> drawn.Design {
 
 test "every command warns of the pieces whose stripes differ, as the model says" (seed: Int)
     with scenarios {
-  design = draw_unlike_weavers(seed)
+  design = draw_run_count_gaps(seed)
   expected = Expected(design)
   with_file(design.file(), () => {
     warps = wind_sheets(expected)
@@ -223,7 +223,7 @@ test "those designs get from no such warning to one for each piece" with scenari
   with_file("", () => {
     var counts = Set<Int>()
     for seed in 0..40 {
-      scenarios.write_file("d.warp", draw_unlike_weavers(seed).file())
+      scenarios.write_file("d.warp", draw_run_count_gaps(seed).file())
       _ = counts.add(run_command("fit d.warp").stderr.count("Compare"))
     }
 
