@@ -94,13 +94,35 @@ fn save_booklet(plan: Plan, out: Path, design: Path) {
   }
 }
 
-fn write_output(plan: Plan, command: Command, design: Path) {
-  match command {
-    :fit(_) => print(screen.overview(plan))
-    :sheets(_) => print(screen.sheets(plan))
-    :order(_) => print(screen.order(plan))
-    :preview(_, preview) => print(screen.previews(plan, preview.columns))
-    :booklet(_, Booklet { out }) => save_booklet(plan, out.path(), design)
+// Returns what went wrong, if anything did.
+fn write_output(plan: Plan, command: Command, design: Path) -> Failure? {
+  {
+    match command {
+      :fit(_) => print(screen.overview(plan))
+      :sheets(_) => print(screen.sheets(plan))
+      :order(_) => print(screen.order(plan))
+      :preview(_, preview) => print(screen.previews(plan, preview.columns))
+      :booklet(_, Booklet { out }) => save_booklet(plan, out.path(), design)
+    }
+  } catch failure {
+    return failure
+  }
+
+  none
+}
+
+// What a command says on standard error.
+data Messages { before_output: List<Text>, after_output: List<Text> }
+
+// Messages come last, so that long sheets don't scroll them away. But saving a booklet into a
+// closed pipe ends the program at once, so its warnings can't wait.
+fn messages_for(plan: Plan, command: Command) -> Messages {
+  warned = warnings.messages(plan)
+  refused = plan.refusals.map(refusal => wording.refusal(refusal))
+  if command is :booklet(_, _) {
+    Messages { before_output: warned, after_output: refused }
+  } else {
+    Messages { before_output: [], after_output: warned + refused }
   }
 }
 
@@ -116,21 +138,13 @@ fn run(options: Options) -> u8 {
   }
 
   plan = read_plan(file, options)
-  var messages = warnings.messages(plan)
+  messages = messages_for(plan, options.command)
+  report(messages.before_output)
+  failure = write_output(plan, options.command, file)
 
-  // Saving a booklet into a closed pipe ends the program at once, so its warnings can't wait.
-  if options.command is :booklet(_, _) {
-    report(messages)
-    messages.clear()
-  }
-
-  messages += plan.refusals.map(refusal => wording.refusal(refusal))
-  write_output(plan, options.command, file) catch failure {
-    if failure is :lost_output(_) { report(messages) }
-    fail failure
-  }
-
-  report(messages)  // They come last, so that long sheets don't scroll them away.
+  // Lost output doesn't hold back the messages, but a mistake in the command does.
+  if failure is not some(:bad_input(_)) { report(messages.after_output) }
+  if failure is some(reason) { fail reason }
   if plan.refusals.is_empty() { 0 } else { 1 }
 }
 

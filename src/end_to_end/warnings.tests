@@ -108,6 +108,23 @@ test "a warning is shown even if the booklet goes into a closed pipe" with scena
   })
 }
 
+test "if --out is refused, a warning is still shown, but a refused width isn't" with scenarios {
+  design = SmallDesign {
+    weavers: [weaver("Juana"), weaver("Ana", loom: "1")],
+    warp: `warp { 19 a  1 b }`,
+  }
+
+  with_file(design.file(), () => {
+    expect run_command("fit d.warp").exit_code == 1
+    expect run_command("booklet d.warp --out d.warp") == CommandResult {
+      exit_code: 2,
+      stderr: "warp: belt by Juana does NOT read the same from both edges: thread 1 is a from the "
+        + "left and b from the right. If that's meant, write `warp asymmetric`.\n"
+        + "warp: --out would overwrite the design\n",
+    }
+  })
+}
+
 fn run_count_warning(most: Str, fewest: Str) -> Text {
   "warp: {most} stripes, but {fewest}. Compare their previews before you wind.\n"
 }
