@@ -124,6 +124,40 @@ test "a checkpoint has to be whole rounds, of up to 100,000 threads, and have it
   expect problem(with_winding(fields)) == "4: {message}"
 }
 
+test "most units may run into the next field" {
+  (original, fields) = each(
+    ("runs 1000 m/kg cone 10 g", "runs 1000 m/kg|cone 10 g|have 5 g"),
+    ("density 5 threads/cm loom", "density 5 threads/cm|loom"),
+    ("checkpoint 10 threads", "round 2 threads|checkpoint 4 rounds"),
+    ("checkpoint 10 threads", "checkpoint 4 rounds|round 2 threads"),
+    ("checkpoint 10 threads", "checkpoint 8 threads|round 2 threads"),
+    ("takeup 10%", "takeup 10%|tolerance 1 cm"),
+  )
+  expect parse(design_text.replace(original, fields.replace("|", "")))
+    == parse(design_text.replace(original, fields.replace("|", " ")))
+}
+
+test "a length and what we have must end with their units" {
+  expect problem_with("20 cm waste", "20 cmwaste")
+    == "4: expected a length such as 24.75 cm, up to 100000"
+  expect problem_with("cone", "have 5 gcone")
+    == "2: expected whole grams such as 300 g, from 0 to 100000"
+}
+
+test "a wrong unit after a yarn's length or cone is named where it should be" {
+  (from, to, column, message) = each(
+    ("1000 m/kg", "1000 yd/lb", 37, "expected `m/kg`"),
+    ("10 g", "10 kg", 50, "expected `g`"),
+    ("10 g", "10 grams", 51, "expected color, runs, cone, have or a closing brace"),
+  )
+  _ = parse(design_text.replace(from, to)) catch e {
+    expect e.line == 2 and e.column == column and e.message == message
+    return
+  }
+
+  panic("the file was accepted")
+}
+
 // A guess at any of these would give a wrong warp or a short order.
 test "a field that's required is never filled in" {
   field = each(
