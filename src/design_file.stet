@@ -93,8 +93,8 @@ fn read_yarn(edit input: Scanner, edit names: Names) -> Yarn {
   var rgb: Rgb? = none, runs: Count? = none, cone: Count? = none, shelf_grams: Grams = 0
   read_fields(edit input, ["color", "runs", "cone", "have"], (field, edit value) => match field {
     "color" => rgb = read_rgb(edit value)
-    "runs" => runs = read_count(edit value, "m/kg")
-    "cone" => cone = read_count(edit value, "g")
+    "runs" => runs = read_count_of(edit value, :meters_per_kg)
+    "cone" => cone = read_count_of(edit value, :cone_grams)
     else => shelf_grams = read_grams(edit value)
   })
 
@@ -134,25 +134,14 @@ fn read_weaver(edit input: Scanner, edit names: Names) -> Weaver {
   Weaver { name, density, loom, waste, round, checkpoint }
 }
 
-fn read_round(edit input: Scanner) -> Round {
-  start = next_offset(edit input)
-  if input.eat_word(numerals).to_int() is some(number)
-      and Round.of(number) is some(round)
-      and input.eat_token("threads") {
-    return round
-  }
-
-  fail input.error_at(start, "expected a round such as 2 threads, from 1 to {max_round}")
-}
-
 // A checkpoint as it's written. It can't be judged yet, since `round` may come after it.
 data Interval { offset: Size, count: Count, is_in_rounds: Bool }
 
 fn read_interval(edit input: Scanner) -> Interval {
   offset = next_offset(edit input)
   count = tokens.read_count(edit input)
-  is_in_rounds = input.eat_token("rounds")
-  if not is_in_rounds and not input.eat_token("threads") {
+  is_in_rounds = eat_unit(edit input, :rounds)
+  if not is_in_rounds and not eat_unit(edit input, :threads) {
     fail input.error("expected `threads` or `rounds`")
   }
 
@@ -230,39 +219,74 @@ fn missing(input: Scanner, name: Str, example: Str) -> scan.ParseError {
 }
 
 // Units are required, so that inches are never taken for centimeters.
-fn read_count(edit input: Scanner, unit: Str) -> Count {
+//
+// Only some have to end a word: `cone 250 ghave 1 g` is accepted, and `have 1 gcone 250 g` isn't.
+// Nothing about the units calls for that difference, but changing the last column would change
+// which files are accepted, or the message for one that isn't.
+table Unit       | text: Str    | must_end_word: Bool {
+  cm             | "cm"         | true
+  shelf_grams    | "g"          | true
+  cone_grams     | "g"          | false
+  meters_per_kg  | "m/kg"       | false
+  threads        | "threads"    | false
+  rounds         | "rounds"     | false
+  threads_per_cm | "threads/cm" | false
+  percent        | "%"          | false
+}
+
+fn eat_unit(edit input: Scanner, unit: Unit) -> Bool {
+  if unit.must_end_word {
+    tokens.eat_keyword(edit input, unit.text)
+  } else {
+    input.eat_token(unit.text)
+  }
+}
+
+// Reads a count and its unit, each of which has its own message.
+fn read_count_of(edit input: Scanner, unit: Unit) -> Count {
   count = tokens.read_count(edit input)
-  input.expect_token(unit)
+  if not eat_unit(edit input, unit) { fail input.error("expected `{unit.text}`") }
   count
 }
 
-fn read_grams(edit input: Scanner) -> Grams {
+// Reads a number that `convert` accepts, and its unit. A mistake in either is shown at the number.
+fn read_measure<T>(edit input: Scanner, convert: fn(Str) -> T?, unit: Unit, expected: Str) -> T {
   start = next_offset(edit input)
-  if input.eat_word(numerals).to_int() is some(number)
-      and Grams.of(number) is some(grams)
-      and tokens.eat_keyword(edit input, "g") {
-    return grams
+  if convert(input.eat_word(numerals)) is some(measure) and eat_unit(edit input, unit) {
+    return measure
   }
 
-  fail input.error_at(start, "expected whole grams such as 300 g, from 0 to 100000")
+  fail input.error_at(start, "expected {expected}")
 }
 
-// A third place is refused even if it's 0, since many people write 1.200 for twelve hundred.
-fn read_decimal<D: Decimal>(edit input: Scanner) -> D? {
-  written = input.eat_word(numerals)
-  if written.cut('.') is (_, some(places)) and places.size > 2 { return none }
-  D.read(written)
+fn read_round(edit input: Scanner) -> Round {
+  expected = "a round such as 2 threads, from 1 to {max_round}"
+  read_measure(edit input, number => Round.of(try number.to_int()), :threads, expected)
+}
+
+fn read_grams(edit input: Scanner) -> Grams {
+  expected = "whole grams such as 300 g, from 0 to 100000"
+  read_measure(edit input, number => Grams.of(try number.to_int()), :shelf_grams, expected)
+}
+
+fn read_percent(edit input: Scanner) -> Percent {
+  expected = "a whole percentage from 0% to 100%"
+  read_measure(edit input, number => Percent.of(try number.to_int()), :percent, expected)
+}
+
+fn read_density(edit input: Scanner) -> Density {
+  expected = "a density such as 18.5 threads/cm, from 0.01 to 100000"
+  read_measure(
+    edit input,
+    number => Density.of(try to_decimal<PerCm>(number)),
+    :threads_per_cm,
+    expected,
+  )
 }
 
 fn read_length(edit input: Scanner) -> Length {
-  start = next_offset(edit input)
-  if read_decimal<Cm>(edit input) is some(number)
-      and Length.of(number) is some(length)
-      and tokens.eat_keyword(edit input, "cm") {
-    return length
-  }
-
-  fail input.error_at(start, "expected a length such as 24.75 cm, up to 100000")
+  expected = "a length such as 24.75 cm, up to 100000"
+  read_measure(edit input, number => Length.of(try to_decimal<Cm>(number)), :cm, expected)
 }
 
 fn read_positive_length(edit input: Scanner) -> Length {
@@ -272,26 +296,10 @@ fn read_positive_length(edit input: Scanner) -> Length {
   length
 }
 
-fn read_density(edit input: Scanner) -> Density {
-  start = next_offset(edit input)
-  if read_decimal<PerCm>(edit input) is some(number)
-      and Density.of(number) is some(density)
-      and input.eat_token("threads/cm") {
-    return density
-  }
-
-  fail input.error_at(start, "expected a density such as 18.5 threads/cm, from 0.01 to 100000")
-}
-
-fn read_percent(edit input: Scanner) -> Percent {
-  start = next_offset(edit input)
-  if input.eat_word(numerals).to_int() is some(number)
-      and Percent.of(number) is some(percent)
-      and input.eat_token("%") {
-    return percent
-  }
-
-  fail input.error_at(start, "expected a whole percentage from 0% to 100%")
+// A third place is refused even if it's 0, since many people write 1.200 for twelve hundred.
+fn to_decimal<D: Decimal>(number: Str) -> D? {
+  if number.cut('.') is (_, some(places)) and places.size > 2 { return none }
+  D.read(number)
 }
 
 fn read_rgb(edit input: Scanner) -> Rgb {
