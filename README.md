@@ -159,6 +159,6 @@ The rest is only tested. Most of those tests write small random designs as files
 - The colors of the terminal's previews.
 - That the most even layout is taken, by the rule above.
 
-Examples test the messages for mistakes in a file, that every kind of apostrophe matches every other, and that a booklet never replaces its design or a file that can't be read. Files with random bytes, named directly and through links, test that it replaces only an empty file or a booklet. A simulation with crashes and a failing disk tests that it's saved whole or not at all. test/run.sh runs the built program, sends booklets to real streams and pipes, and recounts a sheet and a booklet of 100,000 threads. It tries a fixed center, a lopsided warp, a warning about stripes, a full shelf and rounds of 8 at that size too, and gives a shawl on a loom of 3,000 threads a second in each round.
+Examples test the messages for mistakes in a file, that every kind of apostrophe matches every other, and that a booklet never replaces its design or a file that can't be read. Files with random bytes, named directly and through links, test that it replaces only an empty file or a booklet. A simulation with crashes and a failing disk tests that it's saved whole or not at all. The scripts in test/ run the built program, send booklets to real streams and pipes, and recount a sheet and a booklet of 100,000 threads. They try a fixed center, a lopsided warp, a warning about stripes, a full shelf and rounds of 8 at that size too, and give a shawl on a loom of 3,000 threads a second in each round.
 
 The booklet's page layout hasn't been tried in a browser. The tests read its HTML, and not its style sheet.
