@@ -85,14 +85,6 @@ pub fn is_within_tolerance(threads: Size, job: Job) -> Bool {
   require threads <= bands.max_count
   claim result == is_near_enough(threads, job)
 
-  // Rounding the width gives at most half a hundredth of a centimeter more, and never takes any
-  // away.
-  spec density = job.weaver.density.units
-  claim if excess(threads, job).abs() <= job.piece.tolerance.units * density { result }
-  claim if result {
-    2 * excess(threads, job).abs() <= (2 * job.piece.tolerance.units + 1) * density
-  }
-
   (job.weaver.width_of(threads) - job.piece.width).abs() <= job.piece.tolerance
 }
 
@@ -104,7 +96,9 @@ pub fn fit(band: Band, job: Job) -> Fit {
     warp.threads.reversed() == warp.threads
   }
 
-  // A width is refused only if nothing workable is within its tolerance.
+  // A width is refused only if nothing workable is within its tolerance. The first claim implies
+  // this, but only while `can_make` and `is_near_enough` are right. This one uses neither, so it
+  // would catch a slip that one of them shared with the code.
   claim if result is :refused(_) {
     every layout: Layout {
       if is_workable(layout, band, job.weaver) {

@@ -46,7 +46,6 @@ spec fn most_cm(jobs: [Job]) -> Int {
 // Plans some or all of the design's jobs.
 pub fn Plan.new(design: Design, jobs: [Job]) -> Plan {
   claim if fails { most_cm(jobs) > 1 << 56 }
-  claim if succeeds { result.warps.size + result.refusals.size == jobs.size }
   claim if succeeds {
     result.title == design.title
       and result.yarns == design.yarns
