@@ -11,11 +11,11 @@ import ./wording { Row, Table }
 const style: Html = embed "booklet_style.html"
 
 // Every booklet begins with this, which is how an old one is known.
-pub const doctype = "<!doctype html>"
+pub const doctype: Html = "<!doctype html>"
 
 pub fn html(plan: Plan) -> Html {
   """
-    <!doctype html>
+    {doctype}
     <html lang="en">
     <head>
     <meta charset="utf-8">

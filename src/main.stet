@@ -70,8 +70,9 @@ fn would_lose_work(out: Path) -> Bool {
   // /dev/stdout, or a link to it, stays a stream even if the shell has sent it to a file.
   target = file_details.resolve_link(out) catch io.Error { reason: :denied, .. } { return false }
   if io.stat_no_follow(target)?.kind != :file { return false }
-  start = io.open(out).reader(max_bytes: booklet.doctype.size).read_all()
-  not start.is_empty() and start != booklet.doctype.bytes
+  doctype = booklet.doctype.text()
+  start = io.open(out).reader(max_bytes: doctype.size).read_all()
+  not start.is_empty() and start != doctype.bytes
 }
 
 // A booklet is all that's ever saved, and only over what has been looked at.
