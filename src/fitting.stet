@@ -81,7 +81,7 @@ pub spec fn has_right_offers(refusal: Refusal, band: Band) -> Bool {
     }
 }
 
-pub fn is_within_tolerance(threads: Size, job: Job) -> Bool {
+fn is_within_tolerance(threads: Size, job: Job) -> Bool {
   require threads <= bands.max_count
   claim result == is_near_enough(threads, job)
 

@@ -13,9 +13,9 @@ pub data Table { headings: List<Text>, alignments: List<Align>, rows: List<Row> 
 // On paper, a row that's about one yarn has a swatch of its color.
 pub data Row { cells: List<Text>, color: Color? = none, ends_group: Bool = false }
 
-pub fn cm(length: Cm) -> Text { "{length.text().without_trailing_zeros()} cm" }
+fn cm(length: Cm) -> Text { "{length.text().without_trailing_zeros()} cm" }
 
-pub fn threads(count: Int) -> Text { count.with_noun("thread", "threads") }
+fn threads(count: Int) -> Text { count.with_noun("thread", "threads") }
 
 pub fn overview(warps: [Warp]) -> Table {
   Table {
