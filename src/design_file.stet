@@ -93,12 +93,17 @@ type YarnField = color | runs | cone | have
 fn read_yarn(edit input: Scanner, edit names: Names) -> Yarn {
   name = names.read_new(edit input)
   var rgb: Rgb? = none, runs: Count? = none, cone: Count? = none, shelf_grams: Grams = 0
-  read_fields(edit input, YarnField.all, (field, edit value) => match field {
-    :color => rgb = read_rgb(edit value)
-    :runs => runs = read_count_of(edit value, :meters_per_kg)
-    :cone => cone = read_count_of(edit value, :cone_grams)
-    :have => shelf_grams = read_grams(edit value)
-  })
+  read_fields(
+    edit input,
+    YarnField.all,
+    field => field.name,
+    (field, edit value) => match field {
+      :color => rgb = read_rgb(edit value)
+      :runs => runs = read_count_of(edit value, :meters_per_kg)
+      :cone => cone = read_count_of(edit value, :cone_grams)
+      :have => shelf_grams = read_grams(edit value)
+    },
+  )
 
   Yarn {
     name,
@@ -115,13 +120,18 @@ fn read_weaver(edit input: Scanner, edit names: Names) -> Weaver {
   name = names.read_new(edit input)
   var given_density: Density? = none, given_loom: Length? = none, given_waste: Length? = none
   var round: Round = 1, given_checkpoint: Interval? = none
-  read_fields(edit input, WeaverField.all, (field, edit value) => match field {
-    :density => given_density = read_density(edit value)
-    :loom => given_loom = read_positive_length(edit value)
-    :waste => given_waste = read_length(edit value)
-    :round => round = read_round(edit value)
-    :checkpoint => given_checkpoint = read_interval(edit value)
-  })
+  read_fields(
+    edit input,
+    WeaverField.all,
+    field => field.name,
+    (field, edit value) => match field {
+      :density => given_density = read_density(edit value)
+      :loom => given_loom = read_positive_length(edit value)
+      :waste => given_waste = read_length(edit value)
+      :round => round = read_round(edit value)
+      :checkpoint => given_checkpoint = read_interval(edit value)
+    },
+  )
 
   density = given_density else fail missing(input, name, "density 20 threads/cm")
   loom = given_loom else fail missing(input, name, "loom 75 cm")
@@ -175,13 +185,18 @@ fn read_piece(edit input: Scanner, edit names: Names) -> Piece {
   name = names.read_new(edit input)
   var width: Length? = none, length: Length? = none, takeup: Percent? = none
   var tolerance: Length = default_tolerance
-  read_fields(edit input, PieceField.all, (field, edit value) => match field {
-    // A very fine warp's width can round to 0 cm, and be offered as that.
-    :width => width = read_length(edit value)
-    :length => length = read_positive_length(edit value)
-    :takeup => takeup = read_percent(edit value)
-    :tolerance => tolerance = read_length(edit value)
-  })
+  read_fields(
+    edit input,
+    PieceField.all,
+    field => field.name,
+    (field, edit value) => match field {
+      // A very fine warp's width can round to 0 cm, and be offered as that.
+      :width => width = read_length(edit value)
+      :length => length = read_positive_length(edit value)
+      :takeup => takeup = read_percent(edit value)
+      :tolerance => tolerance = read_length(edit value)
+    },
+  )
 
   Piece {
     name,
@@ -192,22 +207,24 @@ fn read_piece(edit input: Scanner, edit names: Names) -> Piece {
   }
 }
 
-// Reads `{ field value … }`, in which each of the fields may come once, in any order. A field is
-// written as its case's name.
-fn read_fields<F: Shown + Copy>(
+// Reads `{ field value … }`, in which each of the fields may come once, in any order.
+fn read_fields<F: Copy>(
   edit input: Scanner,
   fields: [F],
+  name_of: fn(F) -> Str,
   read_value: fn(F, edit Scanner) fails scan.ParseError,
 ) {
-  names: List<Text> = fields.map(field => "{field}")
   input.expect_token("\{")
-  var seen = Set<Text>()
+  var seen = Set<Size>()
   while not input.eat_token("}") {
     start = next_offset(edit input)
     name = read_word(edit input)
-    at = names.find(name)
-      else fail input.error_at(start, "expected {names.join(", ")} or a closing brace")
-    if not seen.add(name) { fail input.error_at(start, "`{name}` is given twice") }
+    at = fields.find_where(field => name_of(field) == name) else {
+      names = fields.map(field => Text(name_of(field)))
+      fail input.error_at(start, "expected {names.join(", ")} or a closing brace")
+    }
+
+    if not seen.add(at) { fail input.error_at(start, "`{name}` is given twice") }
     read_value(fields[at], edit input)
   }
 }
