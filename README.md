@@ -1,41 +1,114 @@
 # Warp Winding Sheets
 
-Fits one stripe design to several pieces, at each weaver's own thread density and in her own rounds. It writes winding sheets with counting checkpoints, colored previews and a yarn order.
+This program is for weavers who make one stripe design in several widths, such as a scarf, a runner and a shawl. You describe the stripes once, and say which of them may stretch. The program fits them to each piece, at each weaver's own thread density, and tells you what to wind and how much yarn to buy.
 
-## Running it
-Build it with `stet release -o out/warp`, and then try:
+A *warp* is the set of threads that run the length of the cloth. A weaver winds it around pegs, one color after another, before she puts it on the loom, and the order of its colors makes the stripes. A *winding sheet* is the list that she follows as she winds. It says how many threads of each color come next, and where to stop and check her count.
 
-    out/warp fit examples/atitlan.warp        # each warp's thread count and width
-    out/warp preview examples/atitlan.warp    # the stripes, in a terminal with full color
-    out/warp sheets examples/atitlan.warp --piece scarf --weaver Juana
-    out/warp order examples/atitlan.warp      # the cones to buy of each color
-    out/warp booklet examples/atitlan.warp --out out/atitlan.html
+## From a design to its sheet and its order
+A design is a text file. This one is examples/belt.warp:
 
-The booklet has all of the others. Open it in a browser and print it. On each page of a sheet, the table's heading names the design, the piece and the weaver. `--piece` and `--weaver` work with every command, and each can be given once.
+```
+design "First belt"
 
-A booklet replaces an ordinary file, named directly or through a link, only if it's empty or begins with exactly `<!doctype html>`, as every booklet does. So another web page that begins that way is replaced too. Any other file is left as it is, with exit code 2, or 3 if it can't be read:
+yarn añil  { color #1f2f63  runs 5000 m/kg  cone 100 g }
+yarn grana { color #b81f45  runs 5000 m/kg  cone 100 g  have 150 g }
 
-    warp: --out would overwrite a file that isn't a booklet
+weaver Juana { density 12 threads/cm  loom 50 cm  waste 30 cm }
 
-The file is looked at once, before the booklet is made. Pipes, devices and the standard streams aren't looked at, so take care where the shell's `>` and `>>` send them. A link to the file that they've been sent to counts as the stream.
+piece belt { width 6 cm   length 200 cm  takeup 10% }
+piece sash { width 10 cm  length 200 cm  takeup 10% }
 
-A width that can't be made is refused, and the other warps are still written:
+warp {
+  mirror {
+    fixed { 6 añil }
+    10..50 grana
+  } around 4..20 añil
+}
 
-    warp: shawl by Catarina can't be 65 cm wide: that's wider than the 50 cm loom. The nearest workable width is 49.94 cm (824 threads).
+make 4 belt by Juana
+make 2 sash by Juana
+```
 
-A warp that doesn't read the same from both edges is still written, but its sheet says so. Every command warns of it too, before any refusals, and with no change to the exit code:
+It names two yarns, and says that we already have 150 g of grana. Juana weaves 12 threads to a centimeter, and she is to make four belts and two wider sashes. The warp begins at the edge with exactly 6 threads of añil, and goes on with 10 to 50 of grana. It has 4 to 20 of añil in the center, and its other half mirrors the first.
 
-    warp: belt by Juana does NOT read the same from both edges: thread 9 is b from the left and a from the right. If that's meant, write `warp asymmetric`.
+Build the program once, with `stet release -o out/warp`. Then ask for the belt's winding sheet:
 
-One piece can come out very differently for two weavers. A warp's stripes are its unbroken runs of one yarn, of every color. If a piece's warp with the most has at least one and a half times as many as its warp with the fewest, every command warns of that next, on standard error alone:
+    out/warp sheets examples/belt.warp --piece belt
 
-    warp: scarf by Juana has 33 stripes, but scarf by Ixchel has 17. Compare their previews before you wind.
+```
+First belt: belt by Juana
+=========================
+Wind 4 warps of 72 threads, with each thread 250 cm long.
+At 12 threads/cm it weaves 6 cm wide (6 cm asked for).
+Tie a counting cord at each checkpoint, every 40 threads.
+It reads the same from both edges. The center is between threads 36 and 37.
 
-A piece gets one such warning at most, in the order of the pieces' first warps, and a tie goes to the earlier job. Only the number of stripes is compared, so warps with the same number can still look unalike. And only the warps that the command covers are compared, which leaves out refused jobs, and those that `--piece` or `--weaver` doesn't choose.
+Wind  Yarn   From  To  Checkpoint
+   6  añil      1   6
+  25  grana     7  31
+   9  añil     32  40  tie 1: 40 wound
+--------------------------------------
+   1  añil     41  41
+  25  grana    42  66
+   6  añil     67  72  tie 2: 72 wound
+--------------------------------------
+Final count: 22 añil + 50 grana = 72 threads.
+```
+
+Juana reads down the table, so she winds 6 threads of añil and then 25 of grana. `From` and `To` number those threads from the left edge. At each checkpoint she ties a cord around what she has wound, and checks her count. If you leave out `--piece belt`, you get the sash's sheet too, with wider stripes and the same 6 threads at each edge.
+
+Next, ask what to buy for all six warps:
+
+    out/warp order examples/belt.warp
+
+```
+First belt: yarn order
+
+Yarn   Length  Weight   Have        Buy  Left over
+añil    370 m    74 g    0 g  1 × 100 g       26 g
+grana   950 m   190 g  150 g  1 × 100 g       60 g
+
+This is warp yarn only, with take-up and loom waste. Weft is extra.
+For: 4 × belt by Juana, 2 × sash by Juana.
+```
+
+The warps take 190 g of grana and we have 150 g, so one more cone is enough.
+
+To get the sheets and the order on paper, with colored pictures, write a booklet. Open it in a browser, and print it from there.
+
+    out/warp booklet examples/belt.warp --out out/belt.html
+
+For a larger design, with three weavers and seven yarns, see examples/atitlan.warp.
+
+## What's proved, and what's only tested
+A proof covers every design, while a test tries only some. Once your file has been read, these things are proved:
+- A warp has your stripes in order, each within its range, and they add up exactly to its thread count.
+- A fixed band never changes, and a mirror reads the same from both edges.
+- A warp fits the loom, works in the weaver's [rounds](#winding-in-rounds), and is within the piece's tolerance. No workable warp is nearer to the width that you asked for.
+- A width is refused only if no such warp exists, and the widths that you're offered instead are the nearest that work.
+- Winding the steps gives every thread its color, and the count at each checkpoint is right.
+- The order buys the fewest cones that are enough with what we have. An order for only part of the work is enough without the shelf.
+
+Reading your file, choosing by `--piece` and `--weaver`, sharing the stretch evenly, and putting the answers into words, tables and pictures are only tested. So is the check that keeps a booklet from replacing your other files. The tests make up many small designs, wind their printed sheets step by step, and recount their orders. Nobody has yet tried the booklet's page layout in a browser.
+
+The rest of this page is for reference, and it ends with [the limits of the proofs and the tests](#the-limits-of-the-proofs-and-the-tests).
+
+## The commands
+| Command | What it does |
+|-|-|
+| `fit DESIGN` | Lists each warp's thread count and width. |
+| `sheets DESIGN` | Prints the winding sheets. |
+| `order DESIGN` | Prints the cones to buy of each color. |
+| `preview DESIGN` | Draws the stripes, in a terminal with full color. `--columns` sets how wide. |
+| `booklet DESIGN --out FILE` | Writes all of those as one web page. On each printed page of a sheet, the table's heading names the design, the piece and the weaver. |
+
+A *job* is one piece by one weaver. `--piece` and `--weaver` choose among the jobs. They work with every command, and each can be given once.
 
 The exit code is 1 if a width was refused, 2 for a mistake in the file or the command, and 3 if the output couldn't be written. Warnings and refusals are reported even then. (Only `booklet --out /dev/stdout` ends on a closed pipe with 141, after its warnings and without its refusals.)
 
 ## Writing a design
+This design has every field that a file can give.
+
 ```
 design "Camino real"
 
@@ -108,57 +181,46 @@ If her round is above 1, her sheets and warnings count rounds, and the totals an
 A checkpoint has to be whole rounds, and at most 100,000 threads. Left out, it's 40 threads, rounded up to whole rounds.
 
 ## How the stretch is shared
-The width comes first. The program takes the workable thread count that's nearest to the piece's width, even if another within the tolerance would look more even. Then, of the workable layouts with exactly that count, it takes the most even:
+The width comes first. The program takes the workable thread count that's nearest to the piece's width, even if another within the tolerance would look more even. A tie goes to the narrower. Then, of the workable layouts with exactly that count, it takes the most even:
 1. It finds the one fraction by which every range would stretch to make the whole threads that fit in the piece's width, if stripes and repeats could come in parts. That gives each range an ideal count.
 2. A range's penalty is the square of its distance from that ideal, divided by the range's size, which is 20 for `20..40`. A stripe's penalty counts each time that the stripe is wound. A repeat's counts each time that the whole repeat is wound, times the threads in one turn of it.
 3. The layout with the least total penalty wins.
 
 The most even layout can still be far from even, if few make that count. At 20 threads/cm, `mirror { fixed { 12 b } repeat 2..20 { 6..60 a 4 b } }` gives 11 repeats of 15 a for 22.1 cm, and 4 repeats of 49 a for 22.4 cm. A range outside the repeat can take up the odd threads: with `around 1..40 a`, those become 8 repeats of 21, and 8 of 22. Look at the preview before you wind.
 
-## What's proved, and what's tested
-The proofs start once a design has been read and its jobs have been chosen. A job is one piece by one weaver. Apart from the one about files, they stop before the answers are put into words, tables and pictures, so all that's printed is only tested. These are proved for every design.
+## Refusals and warnings
+A width that can't be made is refused, and the other warps are still written:
 
-Widths, which are rounded to 0.01 cm:
-- Each job gets one warp or one refusal, in the order of the jobs. It gets a warp exactly when some stretching of the bands fits the weaver's loom, works in her rounds and is within the piece's tolerance.
-- A warp has the design's stripes in order, each within its range, and they add up exactly to its thread count. It fits the loom, works in her rounds, and is within the tolerance.
-- No workable thread count is nearer to the piece's width than the one that's taken. A tie goes to the narrower.
-- A refusal offers the nearest workable thread count on each side of the width, wherever there is one.
-- If the same weaver asks for an offered width, it's accepted at any tolerance, and comes out that wide. Up to 100 threads/cm it has the offered thread count too. Above that, several counts round to one width.
+    warp: shawl by Catarina can't be 65 cm wide: that's wider than the 50 cm loom. The nearest workable width is 49.94 cm (824 threads).
 
-Fixed bands and mirrors:
-- A band with no ranges has the same threads at every width.
-- A `mirror` reads the same from both edges, whatever center is accepted. So does a warp that's all in one `mirror`.
-- The check on a `fixed` band passes every band with no range. The check on a center passes every kind that the table of bands lists, though one with no range may be refused above 100,000 threads. That reading the file refuses none of those for another reason is only tested.
-- A warp is picked out as lopsided exactly when it doesn't read the same from both edges and the design isn't `asymmetric`. The first thread that differs is found, with its color from each edge.
+A warp that doesn't read the same from both edges is still written, but its sheet says so. Every command warns of it too, before any refusals, and with no change to the exit code:
 
-Warps that don't match:
-- Given the stripe counts of a piece's warps, two are picked out exactly when one count is at least one and a half times another. They're the first with the most and the first with the fewest. Counting the stripes, and gathering each piece's warps in order, are only tested.
+    warp: belt by Juana does NOT read the same from both edges: thread 9 is b from the left and a from the right. If that's meant, write `warp asymmetric`.
 
-Winding:
-- A warp works in a weaver's rounds exactly when every unbroken run of one yarn is a whole number of them, however its bands were written. With a round of 1, every warp does.
-- A warp's steps and checkpoints are whole rounds. Winding them gives each thread its color, and adds up to the thread count. Each running total of rounds is right, no checkpoint is skipped or misnumbered, and only a checkpoint splits a stripe.
+One piece can come out very differently for two weavers. A warp's stripes are its unbroken runs of one yarn, of every color. If a piece's warp with the most has at least one and a half times as many as its warp with the fewest, every command warns of that next, on standard error alone:
 
-Yarn:
-- Each yarn's total counts every thread of every copy of the warps that fit, and no others. A thread's length includes take-up and waste, and is rounded up to a centimeter. The total is then rounded up to a meter and a gram.
-- The order buys the fewest cones of each yarn that are enough with what we have, and none exactly when we have enough. What's left over is what we have, plus the cones, less the weight.
-- An order that leaves out any of the file's jobs counts what we have as 0 g, and its cones alone are enough for its warps. Any other counts the whole shelf.
-- An order is refused as too large to count only if the jobs could take over 2^56 cm of yarn.
+    warp: scarf by Juana has 33 stripes, but scarf by Ixchel has 17. Compare their previews before you wind.
 
-Files:
-- The program changes no file but by saving a booklet, and it saves one only after the check on what it would replace has passed. That the check is right is only tested.
+A piece gets one such warning at most, in the order of the pieces' first warps, and a tie goes to the earlier job. Only the number of stripes is compared, so warps with the same number can still look unalike. And only the warps that the command covers are compared, which leaves out refused jobs, and those that `--piece` or `--weaver` doesn't choose.
+
+## What a booklet may replace
+A booklet replaces an ordinary file, named directly or through a link, only if it's empty or begins with exactly `<!doctype html>`, as every booklet does. So another web page that begins that way is replaced too. Any other file is left as it is, with exit code 2, or 3 if it can't be read:
+
+    warp: --out would overwrite a file that isn't a booklet
+
+The file is looked at once, before the booklet is made. Pipes, devices and the standard streams aren't looked at, so take care where the shell's `>` and `>>` send them. A link to the file that they've been sent to counts as the stream.
+
+## The limits of the proofs and the tests
+`stet prove` checks the proofs, and `stet test --scripts` runs the tests. Besides the list above, these are proved:
+- Each job gets one warp or one refusal, in the order of the jobs.
+- An offered width is accepted at any tolerance if the same weaver asks for it, and comes out that wide. Up to 100 threads/cm it has the offered thread count too. Above that, several counts round to one width, since widths are rounded to 0.01 cm.
+- The check on a `fixed` band passes every band with no range. The check on a center passes every kind in the table of bands, though one with no range may be refused above 100,000 threads. That reading the file refuses none of those for another reason is only tested.
+- A warp is picked out as lopsided exactly when it doesn't read the same from both edges and the design isn't `asymmetric`, and the first thread that differs is found.
+- Given the stripe counts of a piece's warps, the first with the most and the first with the fewest are picked out exactly when one count is at least one and a half times the other. Counting the stripes, and gathering each piece's warps, are only tested.
+- A warp works in a weaver's rounds exactly when every unbroken run of one yarn is whole rounds. Its steps and checkpoints are whole rounds, no checkpoint is skipped or misnumbered, and only a checkpoint splits a stripe.
+- Each yarn's total counts every thread of the warps that fit, with take-up and waste, and its weight and what's left over are right. An order is refused as too large to count only if the jobs could take over 2^56 cm of yarn.
+- The program changes no file but by saving a booklet, and saves one only after the check on what it would replace has passed.
 
 Each time a file is read, the program checks that each stripe's yarn is declared, that a `fixed` band has no range, and that a mirror's center is symmetric. Overflow and indexes are checked as the program runs, so the proofs don't rule out a crash.
 
-The rest is only tested. Most of those tests write small random designs as files, with rounds from 1 to 8, run the commands, and compare what comes out with a slow model that lists every possible warp:
-- Reading the file, whatever its comments and line breaks, whether it says `asymmetric`, each yarn's `have`, each weaver's round and checkpoint, choosing jobs by `--piece` and `--weaver`, the words of a warning or a refusal, reporting them from every command, even when the output is lost, and typing an offered width back into the file.
-- The printed sheets, which the tests wind step by step. That includes the numbers that are worked out for printing: the `From` column, rounds given as threads, the center, the final count of each color, and the round that a warning names.
-- The printed order, which is recounted from those sheets. That includes giving a row to every yarn that's used, and when `Have` and the line about part of the work are shown.
-- That the printed orders and the shelf together are enough, however the work is divided by `--piece` and `--weaver`.
-- That `have` changes nothing but the order, and that no command changes the design file.
-- The booklet's steps, warnings, order and refusals, which are recounted in the same way, the names in each sheet's table heading, and the color of every thread in its pictures and of every swatch.
-- The colors of the terminal's previews.
-- That the most even layout is taken, by the rule above.
-
-Examples test the messages for mistakes in a file, that every kind of apostrophe matches every other, and that a booklet never replaces its design or a file that can't be read. Files with random bytes, named directly and through links, test that it replaces only an empty file or a booklet. A simulation with crashes and a failing disk tests that it's saved whole or not at all. The scripts in test/ run the built program, send booklets to real streams and pipes, and recount a sheet and a booklet of 100,000 threads. They try a fixed center, a lopsided warp, a warning about stripes, a full shelf and rounds of 8 at that size too, and give a shawl on a loom of 3,000 threads a second in each round.
-
-The booklet's page layout hasn't been tried in a browser. The tests read its HTML, and not its style sheet.
+All that's printed is only tested, including the numbers that are worked out for printing, such as the `From` column, the center and the final count. So are the rules that `have` changes nothing but the order, and that several partial orders and the shelf together are enough. The tests in src/end_to_end/ have a file for each subject. They run examples, and compare random designs with a slow model that lists every possible warp. They read the booklet's HTML, but don't judge its style sheet, and they use crashes and a failing disk to see that it's saved whole or not at all. The scripts in test/ run the built program on the examples, on real streams and pipes, against a time limit, and on the largest loom, of 100,000 threads.

@@ -1,6 +1,23 @@
 #!/bin/sh
-# Checks the sheets, the booklet, the orders and a refusal for examples/atitlan.warp.
+# Checks that README.md's example runs as shown, and then the sheets, the booklet, the orders and a
+# refusal for examples/atitlan.warp.
 . "$(dirname "$0")/helpers.sh"
+
+# Prints one of README.md's fenced blocks, counting from 1.
+readme_block() {
+  awk -v wanted="$1" '/^```/ { fences++; next } fences == 2 * wanted - 1' "$project/README.md"
+}
+
+readme_example_runs_as_shown() {
+  readme_block 1 > belt.warp
+  cmp belt.warp "$project/examples/belt.warp"
+  "$PROGRAM" sheets belt.warp --piece belt > sheet
+  readme_block 2 | cmp - sheet
+  "$PROGRAM" order belt.warp > order
+  readme_block 3 | cmp - order
+  "$PROGRAM" booklet belt.warp --out belt.html
+}
+check readme_example_runs_as_shown
 
 sheets_add_up() {
   "$PROGRAM" sheets "$example" --piece shawl --weaver Ixchel > sheet

@@ -1,6 +1,7 @@
 # What the scripts in this folder share. Each runs the built program, $PROGRAM.
 set -eu
-example="$(cd "$(dirname "$0")/../examples" && pwd)/atitlan.warp"
+project="$(cd "$(dirname "$0")/.." && pwd)"
+example="$project/examples/atitlan.warp"
 
 # Runs a function in a folder of its own, so that no check sees another's files.
 check() {
